@@ -1,0 +1,66 @@
+import ./samples
+
+const two_sidings = "siding A 2 west of P\nsiding B 2 east of P\n"
+
+fn mistake_in(text: Str) -> Text {
+  _ = parse(text) catch e { return "{e.line else 0}: {e.message}" }
+  "accepted"
+}
+
+test "reads a layout with a loop" {
+  mill = samples.mill()
+  expect mill.title == "Miller's Loop" and mill.home == 0 and mill.parking_room() == 10
+  expect mill.tracks[0] == Track { name: "Branch", room: 2, west: none, east: 0 }
+  expect mill.tracks[1] == Track { name: "Dairy", room: 2, west: 0, east: none }
+  expect mill.tracks[3] == Track { name: "Loop", room: 2, west: 0, east: 1 }
+}
+
+test "numbers the junctions from the west, whatever the order of the lines" {
+  layout = parse("engine C\nsiding C 1 east of Q\ntrack B 1 from P to Q\nsiding A 1 west of P")
+  expect layout.tracks[1] == Track { name: "B", room: 1, west: 0, east: 1 }
+  expect layout.title == "Shunting Puzzle"
+}
+
+test "accepts a byte-order mark, CR LF, tabs, blank lines and comments" {
+  text = "\u{feff}title  No. #1\r\n\r\n  # note\r\n{two_sidings}\tengine\tB\r\n"
+  expect parse(text).title == "No. #1" and parse(text).home == 1
+}
+
+test "names the line that's malformed" {
+  expect mistake_in("\nspur A") == "2: a line has to begin with title, siding, track or engine"
+  expect mistake_in("siding A 2 north of P") == "1: {expected_form("siding")}"
+  expect mistake_in("title") == "1: expected: title WORDS"
+  expect mistake_in("title a\u{1b}b") == "1: this line has a control character"
+  expect mistake_in("siding A {each("0", "21", "-1", "two", "99999999999999999999")} west of P")
+    == "1: the room has to be a number from 1 to 20"
+}
+
+test "refuses whatever is missing or given twice" {
+  expect mistake_in("") == "0: say where the engine starts, with: engine TRACK"
+  expect mistake_in("{two_sidings}engine C") == "3: there's no track named C"
+  expect mistake_in("engine A\nengine A") == "2: there's already an engine"
+  expect mistake_in("title A\ntitle A") == "2: there's already a title"
+  expect mistake_in("{two_sidings}siding A 1 east of P") == "3: there's already a track named A"
+}
+
+test "refuses tracks that don't make one layout" {
+  start = "{two_sidings}engine A\n"
+  expect mistake_in("{start}siding C 1 east of p") == "4: junction p has no track on its west side"
+  expect mistake_in("{start}track C 1 from P to Q") == "4: junction Q has no track on its east side"
+  expect mistake_in("{start}track C 1 from P to P") == "0: the tracks run in a circle through P"
+  expect mistake_in("{start}siding C 1 east of Q\nsiding D 1 west of Q")
+    == "4: C isn't joined to the engine's track"
+}
+
+test "takes 16 tracks and no more" {
+  var text = "{two_sidings}engine A\n"
+  for n in 0..14 { text.add("siding S{n} 20 east of P\n") }
+  expect parse(text).tracks.size == 16
+  expect mistake_in("{text}siding X 1 east of P") == "18: a card can't show more than 16 tracks"
+}
+
+test "a damaged file is read or refused, and never panics" (position: u16, byte: u8) {
+  var bytes = copy samples.mill_text.bytes
+  bytes[Int(position) % bytes.size] = byte
+  _ = mistake_in(bytes.utf8_lossy())
+}

@@ -1,0 +1,16 @@
+// The layouts that the tests share.
+import ./layout { Layout }
+import ./layout_file
+
+pub const inglenook_text: Str = embed "../examples/inglenook.txt"
+pub const wharf_text: Str = embed "../examples/wharf.txt"
+pub const mill_text: Str = embed "../examples/mill.txt"
+
+// Headshunt 4, and then Goods 5, Coal 3 and Cattle 3 to its east.
+pub fn inglenook() -> Layout { layout_file.parse(inglenook_text) }
+
+// Spur 3, and then Quay 3, Crane 2 and Shed 2 to its east.
+pub fn wharf() -> Layout { layout_file.parse(wharf_text) }
+
+// Branch, Dairy, Platform, Loop, Mill and Neck, each with room for 2.
+pub fn mill() -> Layout { layout_file.parse(mill_text) }
