@@ -1,6 +1,7 @@
-// The layouts that the tests share.
+// The layouts and helpers that the tests share.
 import ./layout { Layout }
 import ./layout_file
+import ./yard { Yard, engine }
 
 pub const inglenook_text: Str = embed "../examples/inglenook.txt"
 pub const wharf_text: Str = embed "../examples/wharf.txt"
@@ -14,3 +15,11 @@ pub fn wharf() -> Layout { layout_file.parse(wharf_text) }
 
 // Branch, Dairy, Platform, Loop, Mill and Neck, each with room for 2.
 pub fn mill() -> Layout { layout_file.parse(mill_text) }
+
+// Reads a yard such as "*A|BC||D", which has the rows between bars, and a star for the engine.
+pub fn yard(text: Str) -> Yard {
+  rows = text.split('|').map(row => copy row.bytes)
+  Yard { rows, engine_track: rows.find_where(row => row.has(engine)) else panic("no engine") }
+}
+
+pub fn shown(yard: Yard) -> Text { yard.rows.map(row => row.utf8_lossy()).join("|") }

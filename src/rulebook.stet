@@ -1,0 +1,104 @@
+// The rules that are printed on the card, written for the claims. None of this runs. The code that
+// plays by them is in yard.stet, and is proved to agree with them.
+import ./layout { Junction, Layout }
+import ./yard { Move, Vehicle, Yard, engine }
+
+// Whether a train can run east from one junction to the other, over tracks that are all empty.
+pub spec fn is_open(layout: Layout, yard: Yard, from: Junction, to: Junction) -> Bool {
+  decreases to - from
+
+  from == to or any id, track in layout.tracks {
+    track.west == from
+      and track.east is some(next)
+      and from < next <= to
+      and id < yard.rows.size
+      and yard.rows[id].size == 0
+      and is_open(layout, yard, next, to)
+  }
+}
+
+// The vehicles that make a move: all those on the engine's track, but for the cars that are
+// uncoupled from the rear.
+pub spec fn train_of(yard: Yard, move: Move) -> [Vehicle] {
+  row = yard.rows.get(yard.engine_track) else return []
+  if move.left_behind > row.size { return [] }
+  if move.heading is :east { row[move.left_behind..] } else { row[..row.size - move.left_behind] }
+}
+
+pub spec fn is_legal(layout: Layout, yard: Yard, move: Move) -> Bool {
+  here = layout.tracks.get(yard.engine_track) else return false
+  there = layout.tracks.get(move.to) else return false
+  standing = yard.rows.get(move.to) else return false
+  train = train_of(yard, move)
+  (west, east) = if move.heading is :east { (here, there) } else { (there, here) }
+
+  move.to != yard.engine_track
+    and train.has(engine)
+    and move.left_behind <= here.room
+    and west.east is some(a)
+    and east.west is some(b)
+    and is_open(layout, yard, a, b)
+    and if yard.came_from is some(back) {
+      move.to == back and train.size + standing.size <= there.room
+    } else {
+      true
+    }
+}
+
+// Whether the card allows `move`, and it turns `before` into `after`.
+pub spec fn is_move(layout: Layout, before: Yard, move: Move, after: Yard) -> Bool {
+  if not is_legal(layout, before, move) { return false }
+
+  from = before.engine_track
+  row = before.rows[from]
+  train = train_of(before, move)
+  (stays, joined) = match move.heading {
+    :east => (row[..move.left_behind], train + before.rows[move.to])
+    :west => (row[train.size..], before.rows[move.to] + train)
+  }
+
+  after.rows == before.rows.with_item_at(from, stays).with_item_at(move.to, joined)
+    and after.engine_track == move.to
+    and after.came_from == if joined.size > layout.tracks[move.to].room { some(from) } else { none }
+}
+
+// No track holds more than it has room for. The one row that may be longer is the engine's, while
+// its train waits across the points, and then the excess isn't on that track.
+pub spec fn is_within_room(layout: Layout, yard: Yard) -> Bool {
+  yard.rows.size == layout.tracks.size and every id, row in yard.rows {
+    row.size <= layout.tracks[id].room or (id == yard.engine_track and yard.came_from is not none)
+  }
+}
+
+// What no move can do, whatever the rules above may say.
+
+// A car only leaves a track together with the engine, and no other track is disturbed.
+pub proof fn cars_only_move_with_the_engine(layout: Layout, before: Yard, move: Move, after: Yard) {
+  require is_move(layout, before, move, after)
+  claim after.rows.size == before.rows.size
+  claim before.rows[before.engine_track].has(engine) and after.rows[after.engine_track].has(engine)
+  claim every id, row in before.rows {
+    id == before.engine_track or id == after.engine_track or after.rows[id] == row
+  }
+
+  claim after.rows[after.engine_track].size > before.rows[after.engine_track].size
+}
+
+// Read from west to east, the two tracks of a move have the same vehicles in the same order.
+pub proof fn nothing_passes_or_is_lost(layout: Layout, before: Yard, move: Move, after: Yard) {
+  require is_move(layout, before, move, after)
+
+  (from, to) = (before.engine_track, after.engine_track)
+  claim match move.heading {
+    :east => after.rows[from] + after.rows[to] == before.rows[from] + before.rows[to]
+    :west => after.rows[to] + after.rows[from] == before.rows[to] + before.rows[from]
+  }
+}
+
+// Nor does a train push standing cars out of a siding: all that waits on the points is its own.
+pub proof fn no_track_overflows(layout: Layout, before: Yard, move: Move, after: Yard) {
+  require is_within_room(layout, before), is_move(layout, before, move, after)
+  claim is_within_room(layout, after)
+  claim before.rows[move.to].size <= layout.tracks[move.to].room
+  claim if after.came_from is not none { before.came_from is none }
+}
