@@ -62,6 +62,23 @@ pub spec fn is_move(layout: Layout, before: Yard, move: Move, after: Yard) -> Bo
     and after.came_from == if joined.size > layout.tracks[move.to].room { some(from) } else { none }
 }
 
+// Whether each move turns its yard into the next one.
+pub spec fn is_play(layout: Layout, yards: [Yard], moves: [Move]) -> Bool {
+  yards.size == moves.size + 1
+    and every i, move in moves { is_move(layout, yards[i], move, yards[i + 1]) }
+}
+
+// Whether every way to get from `start` to `goal` takes at least `par` moves.
+pub spec fn cannot_be_beaten(layout: Layout, start: Yard, goal: Yard, par: Int) -> Bool {
+  every yards: List<Yard> {
+    every moves: List<Move> {
+      if is_play(layout, yards, moves) and yards[0] == start and yards[moves.size] == goal {
+        moves.size >= par
+      }
+    }
+  }
+}
+
 // No track holds more than it has room for. The one row that may be longer is the engine's, while
 // its train waits across the points, and then the excess isn't on that track.
 pub spec fn is_within_room(layout: Layout, yard: Yard) -> Bool {
