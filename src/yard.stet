@@ -118,3 +118,13 @@ pub fn Yard.after(self, layout: Layout, move: Move) -> Yard {
   fits = rows[move.to].size <= layout.tracks[move.to].room
   Yard { rows, engine_track: move.to, came_from: if fits { none } else { @engine_track } }
 }
+
+// Returns the move that leads back to this yard after `move`.
+pub fn Yard.undoing(self, move: Move) -> Move {
+  Move { heading: move.heading.opposite, to: @engine_track, left_behind: @rows[move.to].size }
+}
+
+// Whether every vehicle is inside a track, with none on the points.
+pub fn Yard.fits(self, layout: Layout) -> Bool {
+  @rows.size == layout.tracks.size and every id, row in @rows { row.size <= layout.tracks[id].room }
+}

@@ -49,8 +49,10 @@ test "any move can be undone, and keeps every vehicle" (choices: List<u8>, has_l
   vehicles = now.rows.flat_map(row => row).sorted()
   for choice in choices {
     moves = now.moves(layout)
-    next = now.after(layout, moves[Int(choice) % moves.size])
-    expect next.moves(layout).any(back => next.after(layout, back) == now)
+    move = moves[Int(choice) % moves.size]
+    next = now.after(layout, move)
+    back = now.undoing(move)
+    expect next.moves(layout).has(back) and next.after(layout, back) == now
     expect next.rows.flat_map(row => row).sorted() == vehicles
     now = next
   }
