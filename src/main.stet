@@ -1,13 +1,21 @@
-// The command: reads a layout, and says how much room it has.
+// The command: reads a layout, picks puzzles for it, and lists them.
 import cli
 import io
 import system
+import ./deck { CarCount, CardCount, Deck, Request }
 import ./layout { Layout }
 import ./layout_file
+import ./puzzle { Puzzle }
+import ./survey { Limits }
 
 // Makes shunting puzzle cards for a model railway.
 data Options {
-  layout: cli.File,  // the file that describes the tracks
+  layout: cli.File,                 // the file that describes the tracks
+  cars: CarCount = 5,               // how many cars to shunt
+  cards: CardCount = 6,             // how many cards to make
+  max_moves: Size = 24,             // the highest par to allow
+  max_positions: Size = 1_000_000,  // how many positions to explore from each start
+  seed: Int = 1,                    // another seed deals another deck
 }
 
 Options is cli.Cli { layout as "LAYOUT" }
@@ -23,9 +31,32 @@ fn read_layout(file: cli.File) -> Layout {
   }
 }
 
+fn deal(layout: Layout, options: Options) -> Deck {
+  limits = Limits { max_moves: options.max_moves, max_yards: options.max_positions }
+  request = Request { cars: options.cars, cards: options.cards, seed: options.seed, limits }
+  Deck.deal(layout, request) catch shortfall {
+    message = match shortfall {
+      :no_room =>
+        "--cars is too high: away from the engine's track, there's room for {layout.parking_room()}"
+      :too_few_puzzles(0) => "found no puzzle: try other --cars, more room, or higher limits"
+      :too_few_puzzles(found) =>
+        "--cards is too high: found only {found.with_noun("puzzle", "puzzles")}"
+    }
+
+    fail Stop { exit_code: 1, message }
+  }
+}
+
+fn summary(puzzle: Puzzle) -> Text {
+  "par {puzzle.par()}, with {puzzle.reversals().with_noun("reversal", "reversals")}"
+}
+
 fn run(options: Options) {
-  layout = read_layout(options.layout)
-  Console.print("{layout.title} has room for {layout.parking_room()} cars")
+  deck = deal(read_layout(options.layout), options)
+  for index, puzzle in deck.puzzles { Console.print("card {index + 1}: {summary(puzzle)}") }
+  if deck.was_cut_short {
+    Log.line("shunt: every par is exact, but a higher --max-positions may find harder puzzles")
+  }
 }
 
 fn main() -> u8 {

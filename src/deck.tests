@@ -1,0 +1,56 @@
+import ./layout_file
+import ./samples { mill, wharf }
+
+fn request(cars: CarCount, cards: CardCount, seed: Int = 1, max_moves: Size = 24) -> Request {
+  Request { cars, cards, seed, limits: Limits { max_moves, max_yards: 100_000 } }
+}
+
+fn ends(deck: Deck) -> List<(Yard, Yard)> { deck.puzzles.map(each => (each.start(), each.goal())) }
+
+test "the cards all differ, and start and end with the engine alone at home" {
+  layout = if each(true, false) { mill() } else { wharf() }
+  deck = Deck.deal(layout, request(cars: 3, cards: 12, max_moves: 14))
+  expect Set.of(ends(deck)).size == 12
+  for puzzle in deck.puzzles {
+    expect puzzle.start().rows.flat_map(row => row) == "*ABC".bytes
+    expect puzzle.start().rows[0] == "*".bytes and puzzle.goal().rows[0] == "*".bytes
+    expect 10 <= puzzle.par() <= 14
+  }
+}
+
+test "the first card needs as many reversals as any puzzle on the layout" {
+  no_limits = Limits { max_moves: 1000, max_yards: 100_000 }
+  one = Survey.explore(wharf(), samples.yard("*|ABC||"), no_limits)
+  var most = 0
+  for start in one.distances.keys().filter(yard => is_engine_alone_at_home(wharf(), yard)) {
+    survey = Survey.explore(wharf(), start, no_limits)
+    for goal, distance in survey.distances {
+      // With a single junction, every move after the first is a reversal.
+      if is_engine_alone_at_home(wharf(), goal) { most = max(most, distance - 1) }
+    }
+  }
+
+  expect Deck.deal(wharf(), request(cars: 3, cards: 1)).puzzles[0].reversals() == most
+}
+
+test "a deck uses several starts" {
+  deck = Deck.deal(wharf(), request(cars: 4, cards: 6))
+  expect Set.of(deck.puzzles.map(puzzle => puzzle.start())).size >= 4
+}
+
+test "the seed decides the deck" {
+  deck = ends(Deck.deal(wharf(), request(cars: 4, cards: 4, seed: 7)))
+  expect ends(Deck.deal(wharf(), request(cars: 4, cards: 4, seed: 7))) == deck
+  expect ends(Deck.deal(wharf(), request(cars: 4, cards: 4, seed: -8))) != deck
+}
+
+test "says when the layout can't give what's asked" {
+  expect Deck.deal(wharf(), request(cars: 8, cards: 1)) fails :no_room
+
+  // One car can go from any of the three sidings to either of the others.
+  expect Deck.deal(wharf(), request(cars: 1, cards: 6)).puzzles.size == 6
+  expect Deck.deal(wharf(), request(cars: 1, cards: 7)) fails :too_few_puzzles(6)
+
+  lone = layout_file.parse("siding A 3 west of P\nsiding B 3 east of P\nengine A")
+  expect Deck.deal(lone, request(cars: 2, cards: 1)) fails :too_few_puzzles(0)
+}
