@@ -1,4 +1,5 @@
 // The layouts and helpers that the tests share.
+import random
 import ./layout { Layout }
 import ./layout_file
 import ./yard { Yard, engine }
@@ -23,3 +24,31 @@ pub fn yard(text: Str) -> Yard {
 }
 
 pub fn shown(yard: Yard) -> Text { yard.rows.map(row => row.utf8_lossy()).join("|") }
+
+// A layout of up to five junctions, with from 2 to 16 tracks in any order, some of which may cross.
+pub fn random_layout(seed: Int) -> Layout {
+  var rng = random.new(seed), lines = List<Text>()
+  junctions = 1 + rng.below(5)
+  for junction in 0..junctions {
+    lines.push(
+      if junction == 0 { "west of J0" } else { "from J{rng.below(junction)} to J{junction}" }
+    )
+    lines.push("east of J{junction}")
+  }
+
+  for _ in 0..rng.below(7) {
+    (a, b) = (rng.below(junctions), rng.below(junctions))
+    lines.push(
+      if a < b { "from J{a} to J{b}" } else if a > b { "west of J{a}" } else { "east of J{a}" }
+    )
+  }
+
+  rng.shuffle(edit lines)
+  var text = "engine T0\n"
+  for id, line in lines {
+    kind = if line.starts_with("from") { "track" } else { "siding" }
+    text.add("{kind} T{id} {1 + rng.below(4)} {line}\n")
+  }
+
+  layout_file.parse(text)
+}
