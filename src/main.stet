@@ -1,7 +1,8 @@
-// The command: reads a layout, picks puzzles for it, and lists them.
+// The command: reads a layout, picks puzzles for it, and saves them as cards.
 import cli
 import io
 import system
+import ./card { Card }
 import ./deck { CarCount, CardCount, Deck, Request }
 import ./layout { Layout }
 import ./layout_file
@@ -11,6 +12,7 @@ import ./survey { Limits }
 // Makes shunting puzzle cards for a model railway.
 data Options {
   layout: cli.File,                 // the file that describes the tracks
+  out: cli.File?,                   // the folder to save the cards in (cards by default)
   cars: CarCount = 5,               // how many cars to shunt
   cards: CardCount = 6,             // how many cards to make
   max_moves: Size = 24,             // the highest par to allow
@@ -18,7 +20,7 @@ data Options {
   seed: Int = 1,                    // another seed deals another deck
 }
 
-Options is cli.Cli { layout as "LAYOUT" }
+Options is cli.Cli { layout as "LAYOUT", out as "-o --out FOLDER" }
 
 // Why a run ended early.
 data Stop { exit_code: u8, message: Text }
@@ -51,9 +53,20 @@ fn summary(puzzle: Puzzle) -> Text {
   "par {puzzle.par()}, with {puzzle.reversals().with_noun("reversal", "reversals")}"
 }
 
+fn save(deck: Deck, folder: Path) {
+  io.make_folders(folder)
+  for index, puzzle in deck.puzzles {
+    card = Card(puzzle, index + 1)
+    name = "card-{(index + 1).zero_pad(2)}"
+    io.save("{folder}/{name}-front.svg", card.front())
+    Console.print("{name}: {summary(puzzle)}")
+  }
+}
+
 fn run(options: Options) {
   deck = deal(read_layout(options.layout), options)
-  for index, puzzle in deck.puzzles { Console.print("card {index + 1}: {summary(puzzle)}") }
+  folder: Path = if options.out is some(out) { out.path() } else { "cards" }
+  save(deck, folder) catch e { fail Stop { exit_code: 3, message: "{e}" } }
   if deck.was_cut_short {
     Log.line("shunt: every par is exact, but a higher --max-positions may find harder puzzles")
   }

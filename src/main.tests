@@ -1,5 +1,5 @@
 // These tests run the real main on a simulated machine.
-import server/scenarios { CommandResult, run_command }
+import server/scenarios { CommandResult, read_file, run_command }
 import ./samples
 
 fn with_tool(scene: fn()) {
@@ -11,11 +11,22 @@ fn refusal(exit_code: Int, message: Str) -> CommandResult {
   CommandResult { exit_code, stderr: "shunt: {message}\n" }
 }
 
-test "lists the cards" with scenarios {
+test "saves the cards, and lists them" with scenarios {
   with_tool(() => {
     expect run_command("wharf --cars 3 --cards 2 --max-moves 10") == CommandResult {
-      stdout: "card 1: par 10, with 9 reversals\ncard 2: par 10, with 9 reversals\n",
+      stdout: "card-01: par 10, with 9 reversals\ncard-02: par 10, with 9 reversals\n",
     }
+
+    expect (read_file("cards/card-02-front.svg") else "").contains("Challenge 2 · 3 cars")
+
+    expect run_command("wharf --cars 2 --cards 1 -o new/deck").exit_code == 0
+    expect (read_file("new/deck/card-01-front.svg") else "").contains("Challenge 1 · 2 cars")
+  })
+}
+
+test "exits with 3 if a card can't be saved" with scenarios {
+  with_tool(() => {
+    expect run_command("wharf --cars 2 --out bad").exit_code == 3
   })
 }
 

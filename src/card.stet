@@ -1,0 +1,115 @@
+// Draws the two sides of a card, each as an SVG file for an A4 sheet.
+import markup
+import ./picture { fitted_size, number }
+import ./plan { Plan }
+import ./puzzle { Puzzle }
+import ./scene { Scene }
+
+// A short puzzle on a small layout would look like a toy if it filled the sheet.
+const largest_scale = 1.7
+
+// rulebook.stet says the same for the prover.
+const rules: List<(Text, Text)> = [
+  ("Moves", "A move is one run in one direction, from one track to another. Any stop ends it."),
+  ("Coupling", "It's free. Cars only move with the engine: push all ahead, and pull any you like."),
+  ("No passing", "You may run through empty tracks. On a track with cars, couple up and stop."),
+  ("Room", "The number by a track's name is the most it holds. The engine counts as one."),
+  (
+    "Too long?",
+    "Let the train's tail wait on the points. Your next move must go back to the track",
+  ),
+  ("", "you came from, with a train that fits there. Never leave a car on the points."),
+  ("To win", "Match the goal's order on every track, engine included."),
+]
+
+pub type Card { puzzle: Puzzle, number: Int, plan: Plan, scenes: List<Scene> }
+
+pub fn Card.new(puzzle: Puzzle, card_number: Int) -> Card {
+  plan = Plan(puzzle.layout)
+  Card { puzzle, number: card_number, plan, scenes: scene.stage(plan, puzzle) }
+}
+
+// A part of the sheet, which is 840 by 1188.
+data Area { x: F64, y: F64, width: F64, height: F64 }
+
+fn Area.scale_for(self, plan: Plan) -> F64 {
+  min(largest_scale, min(@width / plan.width, @height / plan.height))
+}
+
+fn Area.frame(self) -> Html {
+  """
+    <rect x="{number(@x)}" y="{number(@y)}" width="{number(@width)}" height="{number(@height)}" rx="8" fill="#fffdf7" stroke="#d8cdb4"/>
+    """
+}
+
+// Draws a scene as large as it fits, in the middle of the area.
+fn Card.picture(self, scene: Scene, area: Area) -> Html {
+  scale = area.scale_for(@plan)
+  x = area.x + (area.width - @plan.width * scale) / 2.0
+  y = area.y + (area.height - @plan.height * scale) / 2.0
+  place = "translate({number(x)} {number(y)}) scale({scale.to_fixed(4)})"
+  "<g transform=\"{place}\">{picture.scene(scene)}</g>\n"
+}
+
+fn Card.sheet(self, side: Str, content: Html) -> Text {
+  svg: Html = """
+    <svg xmlns="http://www.w3.org/2000/svg" width="210mm" height="297mm" viewBox="0 0 840 1188" font-family="Helvetica, Arial, sans-serif" fill="#2b2925">
+    <title>{@puzzle.layout.title}, card {@number}, {side}</title>
+    <defs>{picture.tracks(@puzzle.layout, @plan)}</defs>
+    <rect width="840" height="1188" fill="#fff"/>
+    <rect x="18" y="18" width="804" height="1152" rx="16" fill="#f8f2e2" stroke="#1f4d3a" stroke-width="3"/>
+    {content}
+    </svg>
+
+    """
+  svg.xml()
+}
+
+fn Card.front_heading(self) -> Html {
+  title = @puzzle.layout.title
+  cars = @puzzle.start().rows.sum(row => row.size) - 1
+  """
+    <rect x="36" y="36" width="768" height="124" rx="10" fill="#1f4d3a"/>
+    <text x="60" y="98" font-family="Georgia, serif" font-size="{fitted_size(title, 46.0, 600.0)}" font-weight="bold" fill="#fdf6e0">{title}</text>
+    <text x="60" y="136" font-size="20" fill="#f1cc62">Challenge {@number} · {cars.with_noun("car", "cars")} · Can you reach the goal in {@puzzle.par().with_noun("move", "moves")}?</text>
+    <circle cx="736" cy="98" r="50" fill="#a5281b" stroke="#f1cc62" stroke-width="4"/>
+    <text x="736" y="80" font-size="17" font-weight="bold" text-anchor="middle" fill="#fdf6e0">PAR</text>
+    <text x="736" y="124" font-size="46" font-weight="bold" text-anchor="middle" fill="#fdf6e0">{@puzzle.par()}</text>
+    """
+}
+
+fn Card.front_panel(self, name: Str, scene: Scene, y: F64) -> Html {
+  panel = Area { x: 36.0, y, width: 768.0, height: 360.0 }
+  inside = Area { x: 46.0, y: y + 36.0, width: 748.0, height: 310.0 }
+  """
+    {panel.frame()}
+    <text x="56" y="{number(y + 36.0)}" font-family="Georgia, serif" font-size="28" font-weight="bold" fill="#1f4d3a">{name}</text>
+    {@picture(scene, inside)}
+    """
+}
+
+fn printed_rules() -> Html {
+  var lines = List<Html>()
+  for i, (lead, rest) in rules {
+    y = 960 + 29 * i
+    lines.push("""
+      <text x="146" y="{y}" font-size="16" font-weight="bold" text-anchor="end" fill="#a5281b">{lead}</text>
+      <text x="160" y="{y}" font-size="16">{rest}</text>
+
+      """)
+  }
+
+  Html.join(lines)
+}
+
+pub fn Card.front(self) -> Text {
+  @sheet(
+    "front",
+    """
+      {@front_heading()}
+      {@front_panel("Start", @scenes[0], 176.0)}
+      {@front_panel("Goal", @scenes[@puzzle.par()], 552.0)}
+      {printed_rules()}
+      """,
+  )
+}

@@ -1,0 +1,59 @@
+import ./layout { Layout }
+import ./layout_file
+import ./samples { wharf, yard }
+import ./survey { Limits, Survey }
+
+fn card_for(layout: Layout, start: Str, goal: Str) -> Card {
+  survey = Survey.explore(layout, yard(start), Limits { max_moves: 30, max_yards: 100_000 })
+  Card(Puzzle.new(survey, yard(goal)), 7)
+}
+
+// Reads each picture back from the SVG, as the vehicles that stand in each cell of each track.
+// A vehicle that isn't in any cell is left out.
+fn pictures_in(svg: Str, card: Card) -> List<Text> {
+  svg.split_text("<use href=\"#tracks\"/>").list()[1..].map(picture => {
+    var rows = List<Text>()
+    for id, track in card.puzzle.layout.tracks {
+      origin = card.plan.tracks[id].origin
+      var row = ""
+      for cell in 0..track.room {
+        place =
+          "translate({number(origin.x + 20.0 + 40.0 * F64(cell))} {number(origin.y)}) rotate(0)"
+        row.add(match picture.cut_text(place).1?.cut_text("</g>").0 {
+          none => "."
+          some(shape) => if shape.contains("#engine") {
+            "*"
+          } else {
+            shape.trim_suffix("</text>").last_bytes(1)
+          }
+        })
+      }
+
+      rows.push(row)
+    }
+
+    rows.join("|")
+  })
+}
+
+test "the front shows the start, the goal and the par" {
+  card = card_for(wharf(), "*|AB||C", "*|BA||C")
+  front = card.front()
+  expect pictures_in(front, card) == ["*..|.AB|..|.C", "*..|.BA|..|.C"]
+  expect front.contains("Challenge 7 · 3 cars · Can you reach the goal in 10 moves?")
+  expect front.contains(">10</text>") and front.contains("Quay <tspan font-weight=\"bold\">(3)")
+}
+
+test "names can't add markup" {
+  layout = layout_file.parse("""
+    title </title><script>
+    siding <b>&Co 2 west of P
+    siding B 1 east of P
+    siding C 1 east of P
+    engine <b>&Co
+    """)
+  front = card_for(layout, "*|A|", "*||A").front()
+  expect front.contains("&lt;b&gt;&amp;Co")
+    and not front.contains("<b>")
+    and not front.contains("<script>")
+}

@@ -1,0 +1,114 @@
+// Draws track plans and their vehicles as SVG, in the plan's own units.
+import markup
+import unicode
+import ./layout { Layout, Track }
+import ./line { Line, Point }
+import ./plan { Plan, slot }
+import ./scene { Figure, Scene }
+import ./yard { Vehicle, engine }
+
+// These are light enough for a black letter, which tells the cars apart on a gray printout too.
+const car_colors: List<Text> = [
+  "#f2705f", "#f7c948", "#6db7ec", "#8fd18a", "#cf9fe8", "#f9a8c8", "#5fd4c8", "#d9b48a",
+]
+
+pub fn number(value: F64) -> Text { value.to_fixed(2).without_trailing_zeros() }
+
+// Returns `size`, or a smaller font size if the text wouldn't fit in `width`. The reader's font
+// isn't known, so this takes letters to be on the wide side.
+pub fn fitted_size(text: Str, size: F64, width: F64) -> Text {
+  number(min(size, width / (0.62 * F64(max(unicode.display_width(text), 1)))))
+}
+
+fn points(line: Line) -> Text {
+  line.points.map(point => "{number(point.x)},{number(point.y)}").join(" ")
+}
+
+// The shaded strip on which vehicles may stand, with a cell for each, and the track's name.
+fn standing_room(track: Track, origin: Point) -> Html {
+  var cells = List<Html>()
+  for i in 0..track.room {
+    x = number(origin.x + F64(i) * slot + 1.0)
+    cells.push("""
+      <rect x="{x}" y="{number(origin.y - 16.0)}" width="38" height="32" rx="3" fill="#e8dfca"/>
+      """)
+  }
+
+  length = F64(track.room) * slot
+  size = fitted_size("{track.name} ({track.room})", 15.0, length + 12.0)
+  """
+    {cells}<text x="{number(origin.x + length / 2.0)}" y="{number(origin.y - 20.0)}" font-size="{size}" text-anchor="middle" fill="#4a4438">{track.name} <tspan font-weight="bold">({track.room})</tspan></text>
+    """
+}
+
+fn buffer_stop(x: F64, y: F64) -> Html {
+  """
+    <rect x="{number(x - 2.5)}" y="{number(y - 11.0)}" width="5" height="22" rx="1.5" fill="#a5281b"/>
+    """
+}
+
+// The plan with no vehicles, for a card to define once and use in each picture.
+pub fn tracks(layout: Layout, plan: Plan) -> Html {
+  var rooms = List<Html>(), lines = List<Html>(), buffers = List<Html>()
+  for id, drawn in plan.tracks {
+    track = layout.tracks[id]
+    rooms.push(standing_room(track, drawn.origin))
+    lines.push("<polyline points=\"{points(drawn.line)}\"/>")
+    if track.west is none {
+      buffers.push(buffer_stop(drawn.origin.x - 2.5, drawn.origin.y))
+    }
+
+    if track.east is none {
+      buffers.push(buffer_stop(drawn.line.end().x + 2.5, drawn.origin.y))
+    }
+  }
+
+  // A pale stroke on top of a dark one leaves a rail showing on either side.
+  """
+    <g id="lines" fill="none">{lines}</g>
+    <g id="tracks">{rooms}
+    <use href="#lines" stroke="#b9a583" stroke-width="16" stroke-dasharray="3 5"/>
+    <use href="#lines" stroke="#4f4b45" stroke-width="9"/>
+    <use href="#lines" stroke="#efe8d6" stroke-width="5.4"/>
+    {buffers}</g>
+    <g id="engine">
+    <rect x="-18" y="-13" width="36" height="26" rx="3" fill="#1d1d1b"/>
+    <rect x="-18" y="-13" width="3" height="26" fill="#d03a28"/>
+    <rect x="15" y="-13" width="3" height="26" fill="#d03a28"/>
+    <rect x="-6" y="-8" width="20" height="16" rx="5" fill="#2f7d54"/>
+    <rect x="-14" y="-11" width="11" height="22" rx="2" fill="#56615c"/>
+    <circle cx="2" r="3" fill="#f1cc62"/>
+    <circle cx="9.5" r="3" fill="#111" stroke="#f1cc62" stroke-width="1"/>
+    </g>
+    """
+}
+
+fn car(letter: Vehicle) -> Html {
+  label = "{Char(letter)}"
+  color = car_colors[Int(letter - 'A') % car_colors.size]
+  """
+    <rect x="-18" y="-13" width="36" height="26" rx="4" fill="{color}" stroke="#2b2925" stroke-width="1.5"/><text y="7.5" font-size="21" font-weight="bold" text-anchor="middle" fill="#1d1d1b">{label}</text>
+    """
+}
+
+fn vehicle(figure: Figure) -> Html {
+  angle = (figure.east.y - figure.west.y).atan2(figure.east.x - figure.west.x).to_degrees()
+  place = "translate({number(figure.center.x)} {number(figure.center.y)}) rotate({number(angle)})"
+  body: Html = if figure.vehicle == engine {
+    "<use href=\"#engine\"/>"
+  } else {
+    car(figure.vehicle)
+  }
+
+  "<g transform=\"{place}\">{body}</g>\n"
+}
+
+// The vehicles of one scene, on the plan that `tracks` defines.
+pub fn scene(scene: Scene) -> Html {
+  var parts = List<Html>()
+  for row in scene.rows {
+    for figure in row { parts.push(vehicle(figure)) }
+  }
+
+  "<use href=\"#tracks\"/>\n{parts}"
+}
