@@ -1,5 +1,6 @@
 // Draws the two sides of a card, each as an SVG file for an A4 sheet.
 import markup
+import ./caption
 import ./picture { fitted_size, number }
 import ./plan { Plan }
 import ./puzzle { Puzzle }
@@ -108,8 +109,72 @@ pub fn Card.front(self) -> Text {
     """
       {@front_heading()}
       {@front_panel("Start", @scenes[0], 176.0)}
-      {@front_panel("Goal", @scenes[@puzzle.par()], 552.0)}
+      {@front_panel("Goal", Scene { ..@scenes[@puzzle.par()], trail: none }, 552.0)}
       {printed_rules()}
+      """,
+  )
+}
+
+const solution_area = Area { x: 33.0, y: 101.0, width: 774.0, height: 1054.0 }
+
+// The panel for one of `count` moves, which are read across and then down.
+fn move_panel(index: Int, count: Int, columns: Int) -> Area {
+  width = solution_area.width / F64(columns)
+  height = solution_area.height / F64(count.ceil_div(columns))
+  gutter = min(3.0, min(width, height) / 20.0)
+  Area {
+    x: solution_area.x + F64(index % columns) * width + gutter,
+    y: solution_area.y + F64(index / columns) * height + gutter,
+    width: width - 2.0 * gutter,
+    height: height - 2.0 * gutter,
+  }
+}
+
+fn Area.caption_height(self) -> F64 { min(30.0, min(@height / 5.0, @width / 9.0)) }
+
+fn Area.below_caption(self) -> Area {
+  Area { ..self, y: @y + @caption_height(), height: @height - @caption_height() }
+}
+
+// The number of columns that makes the pictures largest.
+fn Card.best_columns(self) -> Int {
+  par = @puzzle.par()
+  var best = 1, best_scale = 0.0
+  for columns in 1..=par {
+    scale = move_panel(0, par, columns).below_caption().scale_for(@plan)
+    if scale > best_scale { (best, best_scale) = (columns, scale) }
+  }
+
+  best
+}
+
+fn Card.move_picture(self, index: Int, panel: Area) -> Html {
+  words = caption.of(@puzzle.layout, @puzzle.yards[index], @puzzle.moves[index])
+  unit = panel.caption_height()
+  baseline = number(panel.y + 0.8 * unit)
+  size = fitted_size(words, 0.54 * unit, panel.width - 1.5 * unit)
+  """
+    {panel.frame()}
+    <circle cx="{number(panel.x + 0.62 * unit)}" cy="{number(panel.y + 0.62 * unit)}" r="{number(0.44 * unit)}" fill="#1f4d3a"/>
+    <text x="{number(panel.x + 0.62 * unit)}" y="{baseline}" font-size="{number(0.5 * unit)}" font-weight="bold" text-anchor="middle" fill="#fdf6e0">{index + 1}</text>
+    <text x="{number(panel.x + 1.25 * unit)}" y="{baseline}" font-size="{size}">{words}</text>
+    {@picture(@scenes[index + 1], panel.below_caption())}
+    """
+}
+
+pub fn Card.back(self) -> Text {
+  par = @puzzle.par()
+  columns = @best_columns()
+  pictures = List.filled_by(par, i => @move_picture(i, move_panel(i, par, columns)))
+  title = "{@puzzle.layout.title}: solution {@number}"
+  @sheet(
+    "back",
+    """
+      <rect x="36" y="36" width="768" height="58" rx="10" fill="#1f4d3a"/>
+      <text x="56" y="74" font-family="Georgia, serif" font-size="{fitted_size(title, 26.0, 500.0)}" font-weight="bold" fill="#fdf6e0">{title}</text>
+      <text x="786" y="61" font-size="17" font-weight="bold" text-anchor="end" fill="#f1cc62">{@puzzle.summary()}</text>
+      <text x="786" y="82" font-size="13" text-anchor="end" fill="#fdf6e0">Orange shows the way the engine came</text>
+      {pictures}
       """,
   )
 }

@@ -57,3 +57,27 @@ test "names can't add markup" {
     and not front.contains("<b>")
     and not front.contains("<script>")
 }
+
+test "the back has a picture of every move, and ends at the goal" {
+  card = card_for(wharf(), "*|AB||", "*|B|A|")
+  back = card.back()
+  expect pictures_in(back, card)
+    == ["...|*AB|..|..", "*A.|..B|..|..", "...|..B|*A|..", "*..|..B|.A|.."]
+  expect back.contains("Pull A to Spur") and back.contains("par 4, with 3 reversals")
+}
+
+type Count = Int where 1 <= it <= 300
+
+test "the panels stay on the sheet and apart, however many there are" (
+  count: Count,
+  columns: Count,
+) {
+  panels = List.filled_by(count, i => move_panel(i, count, min(columns, count)))
+  for i, panel in panels {
+    expect panel.below_caption().height > 0.0 and panel.width > 0.0
+    expect panel.x + panel.width < 822.0 and panel.y + panel.height < 1170.0
+    expect panels[..i].all(
+      other => other.x + other.width < panel.x or other.y + other.height < panel.y
+    )
+  }
+}

@@ -6,7 +6,6 @@ import ./card { Card }
 import ./deck { CarCount, CardCount, Deck, Request }
 import ./layout { Layout }
 import ./layout_file
-import ./puzzle { Puzzle }
 import ./survey { Limits }
 
 // Makes shunting puzzle cards for a model railway.
@@ -49,17 +48,14 @@ fn deal(layout: Layout, options: Options) -> Deck {
   }
 }
 
-fn summary(puzzle: Puzzle) -> Text {
-  "par {puzzle.par()}, with {puzzle.reversals().with_noun("reversal", "reversals")}"
-}
-
 fn save(deck: Deck, folder: Path) {
   io.make_folders(folder)
   for index, puzzle in deck.puzzles {
     card = Card(puzzle, index + 1)
     name = "card-{(index + 1).zero_pad(2)}"
     io.save("{folder}/{name}-front.svg", card.front())
-    Console.print("{name}: {summary(puzzle)}")
+    io.save("{folder}/{name}-back.svg", card.back())
+    Console.print("{name}: {puzzle.summary()}")
   }
 }
 

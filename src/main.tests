@@ -18,6 +18,7 @@ test "saves the cards, and lists them" with scenarios {
     }
 
     expect (read_file("cards/card-02-front.svg") else "").contains("Challenge 2 · 3 cars")
+    expect (read_file("cards/card-02-back.svg") else "").contains("Pocket Wharf: solution 2")
 
     expect run_command("wharf --cars 2 --cards 1 -o new/deck").exit_code == 0
     expect (read_file("new/deck/card-01-front.svg") else "").contains("Challenge 1 · 2 cars")

@@ -103,9 +103,20 @@ fn vehicle(figure: Figure) -> Html {
   "<g transform=\"{place}\">{body}</g>\n"
 }
 
+// Marks the way that the engine came, with a ring where it set off.
+fn trail(line: Line) -> Html {
+  start = line.points[0]
+  """
+    <polyline points="{points(line)}" fill="none" stroke="#f07c12" stroke-width="10" stroke-linejoin="round"/>
+    <circle cx="{number(start.x)}" cy="{number(start.y)}" r="8" fill="#fff" stroke="#f07c12" stroke-width="5"/>
+
+    """
+}
+
 // The vehicles of one scene, on the plan that `tracks` defines.
 pub fn scene(scene: Scene) -> Html {
   var parts = List<Html>()
+  if scene.trail is some(line) { parts.push(trail(line)) }
   for row in scene.rows {
     for figure in row { parts.push(vehicle(figure)) }
   }

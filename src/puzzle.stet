@@ -26,6 +26,10 @@ pub fn Puzzle.par(self) -> Int {
 // How often the engine changes direction. No solution at par does so less often.
 pub fn Puzzle.reversals(self) -> Int { count_reversals(@moves) }
 
+pub fn Puzzle.summary(self) -> Text {
+  "par {@par()}, with {@reversals().with_noun("reversal", "reversals")}"
+}
+
 fn count_reversals(moves: [Move]) -> Int {
   var count = 0
   for i in 1..moves.size { count += Int(moves[i].heading != moves[i - 1].heading) }
