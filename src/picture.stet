@@ -35,7 +35,7 @@ fn standing_room(track: Track, origin: Point) -> Html {
   }
 
   length = F64(track.room) * slot
-  size = fitted_size("{track.name} ({track.room})", 15.0, length + 12.0)
+  size = fitted_size("{track.name} ({track.room})", 15.0, max(length + 24.0, 80.0))
   """
     {cells}<text x="{number(origin.x + length / 2.0)}" y="{number(origin.y - 20.0)}" font-size="{size}" text-anchor="middle" fill="#4a4438">{track.name} <tspan font-weight="bold">({track.room})</tspan></text>
     """
