@@ -1,0 +1,18 @@
+#!/bin/sh
+# Makes the most cards, with the most cars, on the most tracks with the most room.
+set -eu
+
+{
+  echo "siding Lead 20 west of J0"
+  for n in 0 1 2 3 4 5 6; do
+    echo "track Main$n 20 from J$n to J$((n + 1))"
+    echo "track Loop$n 20 from J$n to J$((n + 1))"
+  done
+  echo "siding Neck 20 east of J7"
+  echo "engine Lead"
+} > layout.txt
+
+"$PROGRAM" layout.txt --cars 26 --cards 99 > listed 2> noted
+test "$(wc -l < listed)" -eq 99
+test "$(ls cards | wc -l)" -eq 198
+grep -q 'every par is exact' noted
