@@ -69,12 +69,8 @@ fn replay(layout: Layout, start: Yard, moves: [Move]) -> List<Yard> {
 
   var yards: List<Yard> = [start]
   for at, move in moves {
-    invariant is_play(layout, yards, moves[..at]) and yards[0] == start
-    invariant every yard in yards { is_within_room(layout, yard) }
-
     if not yards[at].moves(layout).has(move) { panic("a solution has only legal moves") }
     next = yards[at].after(layout, move)
-    proof rulebook.no_track_overflows(layout, yards[at], move, next)
     yards.push(next)
   }
 

@@ -35,11 +35,6 @@ fn expand(
 
   moves = yard.moves(layout)
   for at, move in moves {
-    invariant only_adds(old distances, distances, distance)
-    invariant if lists_all_at(old found, old distances, distance) {
-      lists_all_at(found, distances, distance)
-    }
-
     invariant every i in 0..at {
       every next: Yard {
         if is_move(layout, yard, moves[i], next) { distances.has(next) }

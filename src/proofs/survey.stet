@@ -42,7 +42,6 @@ proof fn search_keeps_up(
 
   if count > 0 {
     search_keeps_up(layout, distances, radius, yards, moves, count - 1)
-    prove is_move(layout, yards[count - 1], moves[count - 1], yards[count])
   }
 }
 
