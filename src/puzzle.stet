@@ -18,6 +18,8 @@ pub fn Puzzle.start(self) -> Yard { @yards[0] }
 pub fn Puzzle.goal(self) -> Yard { @yards[@moves.size] }
 
 pub fn Puzzle.par(self) -> Int {
+  // Par can be met, and can't be beaten.
+  claim is_play(@layout, @yards, @moves) and result == @moves.size
   claim cannot_be_beaten(@layout, @start(), @goal(), result)
 
   @moves.size

@@ -87,7 +87,7 @@ pub spec fn is_within_room(layout: Layout, yard: Yard) -> Bool {
   }
 }
 
-// What no move can do, whatever the rules above may say.
+// The lemmas below check the rules themselves, against the harm that the spec forbids.
 
 // A car only leaves a track together with the engine, and no other track is disturbed.
 pub proof fn cars_only_move_with_the_engine(layout: Layout, before: Yard, move: Move, after: Yard) {
