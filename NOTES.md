@@ -11,3 +11,18 @@
 3. No siding or track ever holds more than it has room for.
 4. Nobody can beat the printed par while keeping to the card's rules.
 5. The back of a card really leads from its start to its goal, in par moves, with a picture of each.
+
+## Other rules that a user would notice
+- At the start, the cars are lettered in order, track by track as the layout file lists them, and from west to east.
+- A goal gives the track and the order of every car. Where a row stands along its track doesn't count.
+- Puzzles come from up to 10 random starts, and the 40 farthest goals of each, or as many as there are cards. Most reversals wins, then highest par, then the goal that uses the fewest tracks. A start loses 2 reversals for each card that already has it.
+- No two cards in a deck have the same start and goal. If too few puzzles are found, nothing is saved.
+- The same layout, options and seed give the same cards.
+- If `--max-positions` ends a search, the cards are still made, with a note on standard error.
+- Cards replace files of the same name, and nothing else in the folder is touched. So the later cards of an earlier, larger deck stay there.
+- In the pictures, a train always pushes on to the far end of the track that it stops on.
+- Tracks only join at junctions. Where two merely cross in a picture, a train can't turn from one onto the other.
+- A layout is refused if a junction has tracks on only one side, which is most likely a misspelling, or if a track isn't joined to the rest.
+- The limits on tracks, room, cars and cards aren't from the spec. They're what a card can show, a letter can name and two digits can number.
+- A layout with no title is called "Shunting Puzzle". A comment needs a line of its own.
+- Car colors repeat after eight cars.
