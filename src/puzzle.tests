@@ -1,4 +1,4 @@
-import ./samples { mill, shown, wharf, yard }
+import ./samples { mill, position_of, railway_of, random_layout, random_yard, shown, wharf, yard }
 import ./survey { Limits }
 
 fn survey_of(layout: Layout, start: Str, max_moves: Size) -> Survey {
@@ -52,5 +52,25 @@ test "par and reversals match a search of every sequence of moves" {
   for goal, cost in best {
     puzzle = Puzzle.new(survey, goal)
     expect (puzzle.par(), puzzle.reversals()) == cost
+  }
+}
+
+type Cars = Int where 1 <= it <= 6
+type MaxYards = Int where 2 <= it <= 400
+
+test "on any layout, par and reversals are a visitor's best, wherever the search ends" (
+  seed: Int,
+  cars: Cars,
+  max_yards: MaxYards,
+) {
+  layout = random_layout(seed)
+  start = random_yard(layout, cars, seed)
+  survey = Survey.explore(layout, start, Limits { max_moves: 12, max_yards })
+  farthest = survey.distances.values().max() else panic("the start is always found")
+  best = railway_of(layout).best_scores(position_of(start), farthest)
+  for goal, _ in survey.distances {
+    if goal.came_from is not none { continue }
+    puzzle = Puzzle.new(survey, goal)
+    expect (puzzle.par(), puzzle.reversals()) == best[position_of(goal).rows]
   }
 }

@@ -2,7 +2,8 @@
 import random
 import ./layout { Layout }
 import ./layout_file
-import ./yard { Yard, engine }
+import ./visitor { Position, Railway, Stretch }
+import ./yard { Vehicle, Yard, engine }
 
 pub const inglenook_text: Str = embed "../examples/inglenook.txt"
 pub const wharf_text: Str = embed "../examples/wharf.txt"
@@ -51,4 +52,35 @@ pub fn random_layout(seed: Int) -> Layout {
   }
 
   layout_file.parse(text)
+}
+
+// The engine and `cars` cars, or as many as fit, on any tracks and in any order.
+pub fn random_yard(layout: Layout, cars: Size, seed: Int) -> Yard {
+  var rng = random.new(seed), spaces = List<Int>()
+  for id, track in layout.tracks { spaces.grow_by(track.room, id) }
+
+  var rows = List.filled(layout.tracks.size, List<Vehicle>())
+  places = rng.sample(spaces, cars + 1)
+  for i, id in places {
+    rows[id].push(if i == 0 { engine } else { 'A' + u8(i - 1) })
+  }
+
+  for edit row in rows { rng.shuffle(edit row) }
+  Yard { rows, engine_track: places[0] }
+}
+
+// A layout and a yard as a visitor sees them.
+pub fn railway_of(layout: Layout) -> Railway {
+  ids = List.filled_by(layout.tracks.size, id => id)
+  tracks = layout.tracks.map(track => Stretch {
+    name: track.name,
+    room: track.room,
+    joins: ids.filter(id => track.east is not none and track.east == layout.tracks[id].west),
+  })
+
+  Railway { tracks }
+}
+
+pub fn position_of(yard: Yard) -> Position {
+  Position { rows: yard.rows.map(row => row.utf8_lossy()), must_return_to: yard.came_from }
 }

@@ -1,4 +1,5 @@
-import ./samples { inglenook, mill, shown, wharf, yard }
+import random
+import ./samples { inglenook, mill, position_of, random_layout, random_yard, shown, wharf, yard }
 
 fn outcomes(layout: Layout, from: Yard) -> List<Text> {
   from.moves(layout).map(move => shown(from.after(layout, move))).sorted()
@@ -55,5 +56,21 @@ test "any move can be undone, and keeps every vehicle" (choices: List<u8>, has_l
     expect next.moves(layout).has(back) and next.after(layout, back) == now
     expect next.rows.flat_map(row => row).sorted() == vehicles
     now = next
+  }
+}
+
+type Cars = Int where 1 <= it <= 12
+
+test "on any layout, the moves are just those that a visitor can make" (seed: Int, cars: Cars) {
+  layout = random_layout(seed)
+  railway = samples.railway_of(layout)
+  var now = random_yard(layout, cars, seed), rng = random.new(seed)
+  for _ in 0..30 {
+    moves = now.moves(layout)
+    made = moves.map(move => (move.heading is :east, position_of(now.after(layout, move))))
+    allowed = railway.runs(position_of(now)).map(run => (run.is_eastward, run.after))
+    expect made.size == allowed.size and Set.of(made) == Set.of(allowed)
+
+    now = now.after(layout, rng.choice(moves) else panic("the engine can always move"))
   }
 }
