@@ -1,6 +1,7 @@
 import ./layout { Layout }
 import ./layout_file
-import ./samples { wharf, yard }
+import ./samples { position_of, railway_of, random_layout, random_yard, wharf, yard }
+import ./sheet { Sheet }
 import ./survey { Limits, Survey }
 
 fn card_for(layout: Layout, start: Str, goal: Str) -> Card {
@@ -42,6 +43,28 @@ test "the front shows the start, the goal and the par" {
   expect pictures_in(front, card) == ["*..|.AB|..|.C", "*..|.BA|..|.C"]
   expect front.contains("Challenge 7 · 3 cars · Can you reach the goal in 10 moves?")
   expect front.contains(">10</text>") and front.contains("Quay <tspan font-weight=\"bold\">(3)")
+}
+
+type Cars = Int where 1 <= it <= 8
+
+// A card for one of the farthest goals from a start that has the engine anywhere.
+fn random_card(seed: Int, cars: Cars) -> Card {
+  layout = random_layout(seed)
+  start = random_yard(layout, cars, seed)
+  survey = Survey.explore(layout, start, Limits { max_moves: 12, max_yards: 300 })
+  goals = survey.distances.keys().filter(goal => goal.came_from is none)
+  Card(Puzzle.new(survey, goals[goals.size - 1]), 7)
+}
+
+test "on any layout, the front has the tracks, and the start above the goal" (
+  seed: Int,
+  cars: Cars,
+) {
+  card = random_card(seed, cars)
+  front = Sheet.read(card.front())
+  expect front.railway == railway_of(card.puzzle.layout)
+  expect front.panels.map(panel => (panel.words.join(" "), front.position_in(panel)))
+    == [("Start", position_of(card.puzzle.start())), ("Goal", position_of(card.puzzle.goal()))]
 }
 
 test "names can't add markup" {

@@ -1,0 +1,186 @@
+// Reads one side of a card back from its SVG, by where things are on the page. It uses none of the
+// code that drew it.
+import ./visitor { Position, Railway, Stretch }
+
+// `text` is all the text inside the element.
+data Element { name: Text, attributes: Map<Text, Text>, children: List<Element>, text: Text }
+
+fn unescaped(text: Str) -> Text {
+  var plain: Text = text
+  for (entity, letter) in [("&lt;", "<"), ("&gt;", ">"), ("&quot;", "\""), ("&#39;", "'")] {
+    plain = plain.replace(entity, letter)
+  }
+
+  expect plain.count("&") == plain.count("&amp;")
+  plain.replace("&amp;", "&")
+}
+
+fn opened_by(tag: Str) -> Element {
+  (name, rest) = tag.cut(' ')
+  parts = (rest else "").split('"').list()
+  var attributes = Map<Text, Text>()
+  for i in 1..parts.size by 2 { attributes[parts[i - 1].trim().trim_suffix("=")] = parts[i] }
+  Element { name, attributes, children: [], text: "" }
+}
+
+fn parse(svg: Str) -> Element {
+  var open: List<Element> = [opened_by("document")]
+  for piece in svg.split('<').list()[1..] {
+    (tag, some(text)) = piece.cut('>') else panic("a tag has no end")
+    if not tag.starts_with("/") { open.push(opened_by(tag.trim_suffix("/"))) }
+    if tag.starts_with("/") or tag.ends_with("/") {
+      closed = open.pop() else panic("nothing is open")
+      expect tag.ends_with("/") or tag == "/{closed.name}"
+      open[open.size - 1].text.add(closed.text)
+      open[open.size - 1].children.push(closed)
+    }
+
+    open[open.size - 1].text.add(unescaped(text))
+  }
+
+  expect open.size == 1 and open[0].children.map(child => child.name) == ["svg"]
+  open[0].children[0]
+}
+
+fn Element.all(self, name: Str) -> List<Element> { @children.filter(child => child.name == name) }
+
+fn Element.with_id(self, id: Str) -> Element {
+  @children.first_where(child => child.attributes.get("id") == id) else panic("{id} is missing")
+}
+
+// The numbers in a value such as "1,2 3,4" or "translate(1 2) scale(3)".
+fn Element.numbers(self, attribute: Str) -> List<F64> {
+  @attributes[attribute].split_in(ascii_set(" ,()")).filter_map(word => word.to_float())
+}
+
+fn Element.number(self, attribute: Str) -> F64 { @numbers(attribute)[0] }
+
+pub data Spot { x: F64, y: F64 }
+
+pub fn Spot.distance_to(self, other: Spot) -> F64 { (other.x - @x).hypot(other.y - @y) }
+
+// Numbers are written with two decimals.
+pub fn Spot.is_at(self, other: Spot) -> Bool { @distance_to(other) < 0.05 }
+
+// Whether this lies on a line that runs from west to east.
+pub fn Spot.is_on(self, line: [Spot]) -> Bool {
+  any i in 1..line.size {
+    (a, b) = (line[i - 1], line[i])
+    share = ((@x - a.x) / max(b.x - a.x, 0.001)).clamp(0.0, 1.0)
+    @is_at(Spot { x: a.x + (b.x - a.x) * share, y: a.y + (b.y - a.y) * share })
+  }
+}
+
+fn Element.corner(self) -> Spot { Spot { x: @number("x"), y: @number("y") } }
+
+fn Element.center(self) -> Spot {
+  Spot { x: @number("x") + @number("width") / 2.0, y: @number("y") + @number("height") / 2.0 }
+}
+
+fn Element.holds(self, spot: Spot) -> Bool {
+  (spot.x - @center().x).abs() <= @number("width") / 2.0 + 0.05
+    and (spot.y - @center().y).abs() <= @number("height") / 2.0 + 0.05
+}
+
+fn Element.points(self) -> List<Spot> {
+  @numbers("points").chunks(2).map(pair => Spot { x: pair[0], y: pair[1] })
+}
+
+// A track's rails, and the middle of each place where a vehicle may stand.
+pub data Rails { line: List<Spot>, cells: List<Spot> }
+
+// A framed picture, with its words from left to right.
+pub data Panel { words: List<Text>, vehicles: Map<u8, Spot>, trail: List<Spot> }
+
+// The panels are in reading order, and so are the words that are outside them.
+pub data Sheet { railway: Railway, rails: List<Rails>, panels: List<Panel>, words: List<Text> }
+
+fn read_tracks(definitions: Element) -> (Railway, List<Rails>) {
+  lines = definitions.with_id("lines").children.map(line => line.points())
+  plan = definitions.with_id("tracks")
+  cells = plan.all("rect").filter(rect => rect.number("width") > 30.0).map(rect => rect.center())
+  rails = lines.map(line => Rails { line, cells: cells.filter(cell => cell.is_on(line)) })
+  tracks = rails.map(track => {
+    (west, east) = (track.cells[0], track.cells[track.cells.size - 1])
+    above = Spot { x: (west.x + east.x) / 2.0, y: west.y - 20.0 }
+    label = plan.all("text").first_where(text => text.corner().is_at(above)) else panic("no name")
+    (name, room) = label.text.cut(' ')
+    expect room == "({track.cells.size})"
+
+    end = track.line[track.line.size - 1]
+    joins = List.filled_by(lines.size, id => id).filter(id => lines[id][0].is_at(end))
+    Stretch { name, room: track.cells.size, joins }
+  })
+
+  (Railway { tracks }, rails)
+}
+
+fn read_panel(frame: Element, page: Element, rails: [Rails]) -> Panel {
+  [picture] = page.all("g").filter(group => {
+    [x, y, scale] = group.numbers("transform") else panic("a picture has a place and a scale")
+    rails.all(track => track.line.all(p => {
+      frame.holds(Spot { x: x + p.x * scale, y: y + p.y * scale })
+    }))
+  }) else panic("a frame needs one whole picture")
+
+  expect picture.children[0].attributes["href"] == "#tracks"
+
+  var vehicles = Map<u8, Spot>()
+  for figure in picture.all("g") {
+    [x, y, _] = figure.numbers("transform") else panic("a vehicle has a place and an angle")
+    letter: Text = if figure.children[0].attributes.get("href") == "#engine" {
+      "*"
+    } else {
+      figure.text
+    }
+
+    expect letter.size == 1 and not vehicles.has(letter[0])
+    vehicles[letter[0]] = Spot { x, y }
+  }
+
+  words = in_reading_order(page.all("text").filter(text => frame.holds(text.corner())))
+  Panel {
+    words: words.map(word => word.text),
+    vehicles,
+    trail: picture.all("polyline").flat_map(line => line.points()),
+  }
+}
+
+fn in_reading_order(elements: [Element]) -> List<Element> {
+  elements.sorted_by(element => (element.number("y"), element.number("x")))
+}
+
+pub fn Sheet.read(svg: Str) -> Sheet {
+  page = parse(svg)
+  (railway, rails) = read_tracks(page.all("defs")[0])
+  frames = page.all("rect").filter(rect => rect.attributes["fill"] == "#fffdf7")
+  expect page.all("g").size == frames.size
+
+  words = page.all("text").filter(text => not frames.any(frame => frame.holds(text.corner())))
+  expect words.all(text => 18.0 < text.number("x") < 822.0 and 18.0 < text.number("y") < 1170.0)
+  Sheet {
+    railway,
+    rails,
+    panels: in_reading_order(frames).map(frame => read_panel(frame, page, rails)),
+    words: in_reading_order(words).map(word => word.text).filter(word => not word.is_empty()),
+  }
+}
+
+// The vehicles in a track's cells, from west to east.
+pub fn Panel.row_on(self, track: Rails) -> Text {
+  var row = List<u8>()
+  for cell in track.cells {
+    for letter, spot in @vehicles {
+      if spot.is_at(cell) { row.push(letter) }
+    }
+  }
+
+  row.utf8_lossy()
+}
+
+// What a panel shows, if it has nothing on the points.
+pub fn Sheet.position_in(self, panel: Panel) -> Position {
+  rows = @rails.map(track => panel.row_on(track))
+  expect rows.sum(row => row.size) == panel.vehicles.size
+  Position { rows }
+}
