@@ -1,6 +1,7 @@
+import ./audit { Solved, check_card }
 import ./layout { Layout }
 import ./layout_file
-import ./samples { position_of, railway_of, random_layout, random_yard, wharf, yard }
+import ./samples { mill, position_of, railway_of, random_layout, random_yard, wharf, yard }
 import ./sheet { Sheet }
 import ./survey { Limits, Survey }
 
@@ -87,6 +88,30 @@ test "the back has a picture of every move, and ends at the goal" {
   expect pictures_in(back, card)
     == ["...|*AB|..|..", "*A.|..B|..|..", "...|..B|*A|..", "*..|..B|.A|.."]
   expect back.contains("Pull A to Spur") and back.contains("par 4, with 3 reversals")
+}
+
+fn audited(card: Card) -> Solved {
+  check_card(card.front(), card.back(), card.puzzle.layout.title, card.number)
+}
+
+test "on any layout, the back solves the front at par" (seed: Int, cars: Cars) {
+  _ = audited(random_card(seed, cars))
+}
+
+test "the back shows the engine running round its car" {
+  solved = audited(card_for(mill(), "*A|||||", "A*|||||"))
+  expect solved.par() == 5 and solved.goal.rows[0] == "A*"
+}
+
+test "the back shows a train on the points, at either end of a loop" {
+  (start, goal) = each(("*|||||AB", "*A|||||B"), ("AB|||||*", "A|||||B*"))
+  solved = audited(card_for(mill(), start, goal))
+  expect solved.par() == 2 and solved.runs[0].after.must_return_to is not none
+}
+
+test "the back shows the engine pushing and pulling at once" {
+  (start, goal, pushed) = each(("A*B|||", "|A*B||", "B"), ("|A*B||", "A*B|||", "A"))
+  expect audited(card_for(wharf(), start, goal)).runs[0].pushed == pushed
 }
 
 type Count = Int where 1 <= it <= 300
