@@ -2,7 +2,7 @@
 
 ## Open questions about the spec
 - **What is a move?** The spec leaves that to the card. Here it's one run of the engine in one direction, from one track to another. Coupling and uncoupling are free. Many clubs count a trip into a siding and back as one move, and their pars would be about half of these.
-- **May a train be longer than the siding that it couples up in?** Here it may, since the classic Inglenook can't be solved otherwise. What doesn't fit waits on the points, outside the siding, and the next move has to take it back to the track that it came from.
+- **May a train be longer than the siding that it couples up in?** Here it may, since the classic Inglenook can't be solved otherwise. What doesn't fit waits on the points, outside the siding, and the next move has to take it back to the track where that move began. It may not stop short on a track that it ran through, which would lower some pars.
 - **Does the engine need room?** Here it takes the place of one car, so a headshunt for the engine and three cars has room for 4.
 
 ## Rules that must always hold
@@ -21,7 +21,6 @@
 - If `--max-positions` ends a search, the cards are still made, with a note on standard error.
 - Cards replace files of the same name, and nothing else in the folder is touched. So the later cards of an earlier, larger deck stay there.
 - In the pictures, a train always pushes on to the far end of the track that it stops on.
-- Tracks only join at junctions. Where two merely cross in a picture, a train can't turn from one onto the other.
 - A layout is refused if a junction has tracks on only one side, which is most likely a misspelling, or if a track isn't joined to the rest.
 - The limits on tracks, room, cars and cards aren't from the spec. They're what a card can show, a letter can name and two digits can number.
 - A layout with no title is called "Shunting Puzzle". A comment needs a line of its own.

@@ -99,6 +99,7 @@ fn check_words(front: Sheet, back: Sheet, title: Str, number: Int, solved: Solve
   moves = solved.par().with_noun("move", "moves")
   challenge = "Challenge {number} · {cars} · Can you reach the goal in {moves}?"
   expect front.words[..4] == ["PAR", "{title}", "{solved.par()}", challenge]
+  expect front.words[4..].join(" ") == visitor.rules.join(" ")
   expect back.words
     == [solved.summary(), "{title}: solution {number}", "Orange shows the way the engine came"]
 }

@@ -9,17 +9,16 @@ import ./scene { Scene }
 // A short puzzle on a small layout would look like a toy if it filled the sheet.
 const largest_scale = 1.7
 
-// rulebook.stet says the same for the prover.
+// Par only holds if these words allow no more than rulebook.stet does. visitor.tests plays by them.
 const rules: List<(Text, Text)> = [
   ("Moves", "A move is one run in one direction, from one track to another. Any stop ends it."),
-  ("Coupling", "It's free. Cars only move with the engine: push all ahead, and pull any you like."),
+  ("", "Change tracks only at the points, and never where two lines just cross."),
+  ("Coupling", "Couple and uncouple for free, but only between moves."),
+  ("", "Cars only move with the engine: push all ahead, and pull any you like."),
   ("No passing", "You may run through empty tracks. On a track with cars, couple up and stop."),
   ("Room", "The number by a track's name is the most it holds. The engine counts as one."),
-  (
-    "Too long?",
-    "Let the train's tail wait on the points. Your next move must go back to the track",
-  ),
-  ("", "you came from, with a train that fits there. Never leave a car on the points."),
+  ("Too long?", "Let the train's tail wait on the points. Your next move must end on the track"),
+  ("", "where this one began, with a train that fits there. Never leave a car on the points."),
   ("To win", "Match the goal's order on every track, engine included."),
 ]
 
@@ -92,7 +91,7 @@ fn Card.front_panel(self, name: Str, scene: Scene, y: F64) -> Html {
 fn printed_rules() -> Html {
   var lines = List<Html>()
   for i, (lead, rest) in rules {
-    y = 960 + 29 * i
+    y = 948 + 24 * i
     lines.push("""
       <text x="146" y="{y}" font-size="16" font-weight="bold" text-anchor="end" fill="#a5281b">{lead}</text>
       <text x="160" y="{y}" font-size="16">{rest}</text>

@@ -114,6 +114,21 @@ test "the back shows the engine pushing and pulling at once" {
   expect audited(card_for(wharf(), start, goal)).runs[0].pushed == pushed
 }
 
+test "a train that's too long goes back to where its move began, and not to a track on the way" {
+  layout = layout_file.parse("""
+    siding Home 3 east of Q
+    siding Stub 2 west of P
+    track Main 2 from P to Q
+    siding Spur 3 east of P
+    engine Home
+    """)
+
+  // It would take one move fewer if the engine could back out of Stub and stop on Main.
+  card = card_for(layout, "*|AB||", "*|A|B|")
+  expect audited(card).par() == 4
+  expect Sheet.read(card.front()).words.join(" ").contains("the track where this one began")
+}
+
 type Count = Int where 1 <= it <= 300
 
 test "the panels stay on the sheet and apart, however many there are" (

@@ -1,6 +1,27 @@
 // A visitor, who plays by the words on the card. The tests compare the program with this, so it
 // shares none of the program's code, and knows nothing of junction numbers.
 
+// The words that the code below was written from. If the card's words change, read the new ones as
+// a visitor would, and change that code to match before you change these.
+pub const rules: List<Text> = [
+  "Moves",
+  "A move is one run in one direction, from one track to another. Any stop ends it.",
+  "Change tracks only at the points, and never where two lines just cross.",
+  "Coupling",
+  "Couple and uncouple for free, but only between moves.",
+  "Cars only move with the engine: push all ahead, and pull any you like.",
+  "No passing",
+  "You may run through empty tracks. On a track with cars, couple up and stop.",
+  "Room",
+  "The number by a track's name is the most it holds. The engine counts as one.",
+  "Too long?",
+  "Let the train's tail wait on the points.",
+  "Your next move must end on the track where this one began, with a train that fits there.",
+  "Never leave a car on the points.",
+  "To win",
+  "Match the goal's order on every track, engine included.",
+]
+
 // `joins` are the tracks that a train can run onto from this one's east end.
 pub data Stretch { name: Text, room: Int, joins: List<Int> }
 pub data Railway { tracks: List<Stretch> }
