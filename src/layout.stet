@@ -14,8 +14,10 @@ pub type TrackId = Size
 // are numbered from west to east.
 pub type Junction = Size
 
-// An end with no junction has a buffer stop.
+// An end with no junction has a buffer stop. The rulebook would overlook a route over a track whose
+// junctions were numbered the wrong way round, and par would then be too high.
 pub data Track { name: Text, room: Room, west: Junction?, east: Junction? }
+  where if west is some(first) and east is some(second) { first < second }
 
 // The tracks are in the order in which they're drawn, from the top down. The engine starts and
 // finishes on `home`.

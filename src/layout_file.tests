@@ -21,6 +21,22 @@ test "numbers the junctions from the west, whatever the order of the lines" {
   expect layout.title == "Shunting Puzzle"
 }
 
+test "any layout's tracks are joined just as its lines say" (seed: Int) {
+  text = samples.random_layout_text(seed)
+  lines = text.lines()[1..].map(line => line.words().list())
+  tracks = samples.railway_of(parse(text)).tracks
+  expect tracks.size == lines.size
+  for id, words in lines {
+    expect tracks[id].name == words[1] and "{tracks[id].room}" == words[2]
+    for other_id, other in lines {
+      is_joined = words[3] != "east"
+        and other[3] != "west"
+        and words.last() == other[if other[3] == "from" { 4 } else { 5 }]
+      expect tracks[id].joins.has(other_id) == is_joined
+    }
+  }
+}
+
 test "accepts a byte-order mark, CR LF, tabs, blank lines and comments" {
   text = "\u{feff}title  No. #1\r\n\r\n  # note\r\n{two_sidings}\tengine\tB\r\n"
   expect parse(text).title == "No. #1" and parse(text).home == 1

@@ -27,7 +27,7 @@ pub fn yard(text: Str) -> Yard {
 pub fn shown(yard: Yard) -> Text { yard.rows.map(row => row.utf8_lossy()).join("|") }
 
 // A layout of up to five junctions, with from 2 to 16 tracks in any order, some of which may cross.
-pub fn random_layout(seed: Int) -> Layout {
+pub fn random_layout_text(seed: Int) -> Text {
   var rng = random.new(seed), lines = List<Text>()
   junctions = 1 + rng.below(5)
   for junction in 0..junctions {
@@ -51,8 +51,10 @@ pub fn random_layout(seed: Int) -> Layout {
     text.add("{kind} T{id} {1 + rng.below(4)} {line}\n")
   }
 
-  layout_file.parse(text)
+  text
 }
+
+pub fn random_layout(seed: Int) -> Layout { layout_file.parse(random_layout_text(seed)) }
 
 // The engine and `cars` cars, or as many as fit, on any tracks and in any order.
 pub fn random_yard(layout: Layout, cars: Size, seed: Int) -> Yard {
