@@ -1,5 +1,6 @@
 // These tests run the real main on a simulated machine.
-import server/scenarios { CommandResult, read_file, run_command }
+import server/scenarios { CommandResult, read_file, run_command, write_file }
+import ./audit { Solved }
 import ./samples
 
 fn with_tool(scene: fn()) {
@@ -22,6 +23,101 @@ test "saves the cards, and lists them" with scenarios {
 
     expect run_command("wharf --cars 2 --cards 1 -o new/deck").exit_code == 0
     expect (read_file("new/deck/card-01-front.svg") else "").contains("Challenge 1 · 2 cars")
+  })
+}
+
+fn saved_card(title: Str, number: Int) -> Solved {
+  front = read_file("cards/card-{number.zero_pad(2)}-front.svg") else panic("no front")
+  back = read_file("cards/card-{number.zero_pad(2)}-back.svg") else panic("no back")
+  audit.check_card(front, back, title, number)
+}
+
+// Audits the saved cards, and expects that they're the deck that was asked for and was listed.
+fn check_saved_deck(layout_text: Str, request: Request, listed: Str) {
+  layout = layout_file.parse(layout_text)
+  cards = List.filled_by(request.cards, i => saved_card(layout.title, i + 1))
+  lines = List.filled_by(cards.size, i => "card-{(i + 1).zero_pad(2)}: {cards[i].summary()}\n")
+  expect listed == lines.join("")
+  expect Set.of(cards.map(card => (card.start, card.goal))).size == request.cards
+
+  for card in cards {
+    expect card.railway == samples.railway_of(layout)
+    expect card.start.rows[layout.home] == "*" and card.goal.rows[layout.home] == "*"
+    expect card.start.rows.join("").replace("*", "") == "ABCDEFGHIJKLMNOPQRSTUVWXYZ"[..request.cars]
+    expect 1 <= card.par() <= request.limits.max_moves
+  }
+}
+
+fn run_for(layout_text: Str, request: Request) -> CommandResult {
+  write_file("layout", layout_text)
+  limits = "--max-moves {request.limits.max_moves} --max-positions {request.limits.max_yards}"
+  run_command("layout --cars {request.cars} --cards {request.cards} --seed {request.seed} {limits}")
+}
+
+test "each saved back solves the front that's saved with it" with scenarios {
+  with_tool(() => {
+    text = each(
+      samples.inglenook_text,
+      samples.mill_text,
+      samples.wharf_text,
+      samples.mill_text.replace("engine Branch", "engine Neck"),
+      samples.mill_text.replace("engine Branch", "engine Loop"),
+    )
+    max_yards = each(100, 100_000)
+    request = Request { cars: 4, cards: 4, seed: 1, limits: Limits { max_moves: 14, max_yards } }
+    result = run_for(text, request)
+    expect result.exit_code == 0 and result.stderr.contains("--max-positions") == (max_yards == 100)
+    check_saved_deck(text, request, result.stdout)
+  })
+}
+
+test "a deck can have all 26 cars" with scenarios {
+  with_tool(() => {
+    text = "siding Lead 3 east of P\nsiding Up 14 west of P\nsiding Down 14 west of P\nengine Lead"
+    request = Request {
+      cars: 26,
+      cards: 2,
+      seed: 1,
+      limits: Limits { max_moves: 8, max_yards: 999 },
+    }
+
+    check_saved_deck(text, request, run_for(text, request).stdout)
+  })
+}
+
+type Few = Int where 1 <= it <= 5
+type MaxMoves = Int where 0 <= it <= 12
+type MaxYards = Int where 0 <= it <= 200
+
+test "on any layout, the deck is as it was asked for, or nothing is saved" (
+  seed: Int,
+  cars: Few,
+  cards: Few,
+  max_moves: MaxMoves,
+  max_yards: MaxYards,
+) with scenarios {
+  with_tool(() => {
+    text = samples.random_layout_text(seed)
+    request = Request { cars, cards, seed, limits: Limits { max_moves, max_yards } }
+    result = run_for(text, request)
+    if result.exit_code == 0 {
+      check_saved_deck(text, request, result.stdout)
+    } else {
+      expect result.exit_code == 1 and read_file("cards/card-01-front.svg") is none
+    }
+  })
+}
+
+test "a smaller deck replaces its own cards, and leaves the rest of the folder alone"
+    with scenarios {
+  with_tool(() => {
+    expect run_command("wharf --cars 2 --cards 2").exit_code == 0
+    write_file("cards/notes", "mine")
+    second = saved_card("Pocket Wharf", 2)
+
+    expect run_command("wharf --cars 3 --cards 1").exit_code == 0
+    expect saved_card("Pocket Wharf", 1).start.rows.join("") == "*ABC"
+    expect saved_card("Pocket Wharf", 2) == second and read_file("cards/notes") == "mine"
   })
 }
 
