@@ -20,6 +20,7 @@
 - The same layout, options and seed give the same cards.
 - If `--max-positions` ends a search, the cards are still made, with a note on standard error.
 - Cards replace files of the same name, and nothing else in the folder is touched. So the later cards of an earlier, larger deck stay there.
+- A run that fails or is killed while it saves may leave a front with no back, but never with another deck's. A run waits while another is saving in the same folder.
 - In the pictures, a train always pushes on to the far end of the track that it stops on.
 - A layout is refused if a junction has tracks on only one side, which is most likely a misspelling, or if a track isn't joined to the rest.
 - The limits on tracks, room, cars and cards aren't from the spec. They're what a card can show, a letter can name and two digits can number.

@@ -50,9 +50,13 @@ fn deal(layout: Layout, options: Options) -> Deck {
 
 fn save(deck: Deck, folder: Path) {
   io.make_folders(folder)
+  _lock = io.lock("{folder}/")
   for index, puzzle in deck.puzzles {
     card = Card(puzzle, index + 1)
     name = "card-{(index + 1).zero_pad(2)}"
+
+    // If the run stopped between the two saves, an earlier deck's back would pass for this card's.
+    io.remove("{folder}/{name}-back.svg")
     io.save("{folder}/{name}-front.svg", card.front())
     io.save("{folder}/{name}-back.svg", card.back())
     Console.print("{name}: {puzzle.summary()}")

@@ -1,5 +1,5 @@
 // These tests run the real main on a simulated machine.
-import server/scenarios { CommandResult, read_file, run_command, write_file }
+import server/scenarios { CommandResult, check_concurrent, read_file, run_command, write_file }
 import ./audit { Solved }
 import ./samples
 
@@ -118,6 +118,26 @@ test "a smaller deck replaces its own cards, and leaves the rest of the folder a
     expect run_command("wharf --cars 3 --cards 1").exit_code == 0
     expect saved_card("Pocket Wharf", 1).start.rows.join("") == "*ABC"
     expect saved_card("Pocket Wharf", 2) == second and read_file("cards/notes") == "mine"
+  })
+}
+
+test "whatever stops a run, no front is left with another deck's back" with scenarios {
+  with_tool(() => {
+    expect run_command("wharf --cars 1 --cards 2").exit_code == 0
+    result = simulate(() => run_command("wharf --cars 2 --cards 2 --max-moves 4"))
+    for number in 1..=2 {
+      if result.exit_code == 0 {
+        expect saved_card("Pocket Wharf", number).start.rows.join("") == "*AB"
+      } else if read_file("cards/card-0{number}-back.svg") is not none {
+        _ = saved_card("Pocket Wharf", number)
+      }
+    }
+  })
+}
+
+test "two runs into one folder don't mix their cards" with scenarios {
+  with_tool(() => {
+    check_concurrent("wharf --cars 1 --cards 2", "wharf --cars 2 --cards 2 --max-moves 4")
   })
 }
 
