@@ -1,5 +1,7 @@
 // The rules that are printed on the card, written for the claims. None of this runs. The code that
 // plays by them is in yard.stet, and is proved to agree with them.
+part proofs/rulebook
+
 import ./layout { Junction, Layout }
 import ./yard { Move, Vehicle, Yard, engine }
 
@@ -87,6 +89,13 @@ pub spec fn is_within_room(layout: Layout, yard: Yard) -> Bool {
   }
 }
 
+// Whether a yard could come up in play: its train waits on the points just if it's too long.
+pub spec fn is_possible(layout: Layout, yard: Yard) -> Bool {
+  is_within_room(layout, yard)
+    and (yard.came_from is none)
+      == (yard.rows[yard.engine_track].size <= layout.tracks[yard.engine_track].room)
+}
+
 // The lemmas below check the rules themselves, against the harm that the spec forbids.
 
 // A car only leaves a track together with the engine, and no other track is disturbed.
@@ -118,4 +127,20 @@ pub proof fn no_track_overflows(layout: Layout, before: Yard, move: Move, after:
   claim is_within_room(layout, after)
   claim before.rows[move.to].size <= layout.tracks[move.to].room
   claim if after.came_from is not none { before.came_from is none }
+}
+
+// No move is a trap: the card allows another that puts everything back as it was.
+pub proof fn any_move_can_be_undone(layout: Layout, before: Yard, move: Move, after: Yard) {
+  require is_possible(layout, before), is_move(layout, before, move, after)
+  claim is_possible(layout, after)
+  claim is_move(layout, after, before.undoing(move), before)
+
+  (from, to) = (before.engine_track, move.to)
+  (west, east) = if move.heading is :east { (from, to) } else { (to, from) }
+  if layout.tracks[west].east is some(a) and layout.tracks[east].west is some(b) {
+    way_stays_open(layout, before, after, a, b)
+  }
+
+  prove train_of(after, before.undoing(move)) == train_of(before, move)
+  prove is_legal(layout, after, before.undoing(move))
 }
