@@ -1,7 +1,9 @@
 // A start, a goal, and a shortest way from one to the other.
+part proofs/puzzle
+
 import ./layout { Layout }
-import ./rulebook { cannot_be_beaten, is_play, is_within_room }
-import ./survey { Survey }
+import ./rulebook { cannot_be_beaten, is_move, is_play, is_possible, is_within_room }
+import ./survey { Survey, has_move_to }
 import ./yard { Heading, Move, Yard }
 
 pub type Puzzle {
@@ -38,40 +40,92 @@ fn count_reversals(moves: [Move]) -> Int {
   count
 }
 
-// Walks back from the goal through every shortest solution, and returns one that reverses least.
-// This relies on the fact that any move can be undone.
-fn smoothest_solution(survey: Survey, goal: Yard) -> List<Move> {
-  // The best ending from each yard in one layer, for each heading that it may set off in.
-  var endings = Map<(Yard, Heading?), List<Move>>()
-  endings[(goal, none)] = []
-  for distance in reverse 0..survey.distances[goal] {
-    var longer = Map<(Yard, Heading?), List<Move>>()
-    for (yard, _), ending in endings {
-      for back in yard.moves(survey.layout) {
-        earlier = yard.after(survey.layout, back)
-        if survey.distances.get(earlier) != distance { continue }
+// The best way on to the goal from each yard in one layer, for each heading that it may set off in.
+type Endings = Map<(Yard, Heading?), List<Move>>
 
-        moves = [yard.undoing(back)] + ending
-        edit best = longer.get_or_insert((earlier, moves[0].heading), moves)
-        if count_reversals(moves) < count_reversals(best) { best = moves }
+// Returns the endings that are one move longer, from the yards that are `distance` from the start.
+fn longer_endings(survey: Survey, goal: Yard, endings: Endings, distance: Size) -> Endings {
+  proved require are_endings(survey, goal, endings, distance + 1)
+  claim are_endings(survey, goal, result, distance)
+  claim if not endings.is_empty() { not result.is_empty() }
+
+  var longer = Endings()
+  for key, ending in endings {
+    invariant are_endings(survey, goal, longer, distance)
+    invariant every done, _ in endings { _rest.has(done) or not longer.is_empty() }
+
+    add_endings_through(survey, goal, key.0, ending, distance, edit longer)
+  }
+
+  longer
+}
+
+fn add_endings_through(
+  survey: Survey,
+  goal: Yard,
+  yard: Yard,
+  ending: [Move],
+  distance: Size,
+  edit endings: Endings,
+) {
+  proved require is_ending(survey, goal, yard, ending, distance + 1)
+  proved require are_endings(survey, goal, endings, distance)
+  claim are_endings(survey, goal, endings, distance)
+  claim not endings.is_empty()
+
+  proof has_a_way_back(survey, yard, distance + 1)
+  ways_back = yard.moves(survey.layout)
+  for at, back in ways_back {
+    invariant are_endings(survey, goal, endings, distance)
+    invariant every i in 0..at {
+      every earlier: Yard {
+        if is_move(survey.layout, yard, ways_back[i], earlier)
+            and survey.distances.get(earlier) == distance {
+          not endings.is_empty()
+        }
       }
     }
 
-    endings = longer
+    earlier = yard.after(survey.layout, back)
+    if survey.distances.get(earlier) != distance { continue }
+
+    moves = [yard.undoing(back)] + ending
+    proof rulebook.any_move_can_be_undone(survey.layout, yard, back, earlier)
+    prove moves[1..] == ending
+    prove is_ending(survey, goal, earlier, moves, distance)
+    edit best = endings.get_or_insert((earlier, moves[0].heading), moves)
+    if count_reversals(moves) < count_reversals(best) { best = moves }
+  }
+}
+
+// Walks back from the goal through every shortest solution, and returns one that reverses least.
+fn smoothest_solution(survey: Survey, goal: Yard) -> List<Move> {
+  require survey.distances.has(goal)
+  claim leads_to(survey.layout, survey.start, result, goal)
+    and result.size == survey.distances[goal]
+  claim never panics except ["deep recursion"]
+
+  var endings = Endings()
+  endings[(goal, none)] = []
+  for distance in reverse 0..survey.distances[goal] {
+    invariant are_endings(survey, goal, endings, distance) and not endings.is_empty()
+
+    endings = longer_endings(survey, goal, endings, distance)
   }
 
-  endings.values().min_by(moves => count_reversals(moves)) else panic("the start can be reached")
+  endings.values().min_by(moves => count_reversals(moves)) else never
 }
 
 // Returns the start and the yard after each move.
-fn replay(layout: Layout, start: Yard, moves: [Move]) -> List<Yard> {
-  proved require is_within_room(layout, start)
-  claim is_play(layout, result, moves) and result[0] == start
+fn replay(layout: Layout, start: Yard, moves: [Move], goal: Yard) -> List<Yard> {
+  proved require is_within_room(layout, start) and leads_to(layout, start, moves, goal)
+  claim is_play(layout, result, moves) and result[0] == start and result[moves.size] == goal
   claim every yard in result { is_within_room(layout, yard) }
 
   var yards: List<Yard> = [start]
   for at, move in moves {
-    if not yards[at].moves(layout).has(move) { panic("a solution has only legal moves") }
+    invariant yards.size == at + 1 and leads_to(layout, yards[at], moves[at..], goal)
+
     next = yards[at].after(layout, move)
     yards.push(next)
   }
@@ -83,12 +137,8 @@ pub fn Puzzle.new(survey: Survey, goal: Yard) -> Puzzle {
   require survey.distances.has(goal)
   require survey.start.fits(survey.layout)
   claim result.layout == survey.layout and result.start() == survey.start and result.goal() == goal
+  claim result.moves.size == survey.distances[goal]
 
   moves = smoothest_solution(survey, goal)
-  yards = replay(survey.layout, survey.start, moves)
-  if yards[moves.size] != goal or moves.size != survey.distances[goal] {
-    panic("a solution reaches its goal at par")
-  }
-
-  Puzzle { layout: survey.layout, yards, moves }
+  Puzzle { layout: survey.layout, yards: replay(survey.layout, survey.start, moves, goal), moves }
 }
