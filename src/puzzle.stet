@@ -2,7 +2,9 @@
 part proofs/puzzle
 
 import ./layout { Layout }
-import ./rulebook { cannot_be_beaten, is_move, is_play, is_possible, is_within_room }
+import ./rulebook {
+  cannot_be_beaten, is_move, is_play, is_possible, is_within_room, needs_reversals, reversals_in,
+}
 import ./survey { Survey, has_move_to }
 import ./yard { Heading, Move, Yard }
 
@@ -14,6 +16,7 @@ pub type Puzzle {
 }
   claim is_play(@layout, @yards, @moves)
   claim cannot_be_beaten(@layout, @yards[0], @yards[@moves.size], @moves.size)
+  claim needs_reversals(@layout, @yards[0], @yards[@moves.size], @moves.size, reversals_in(@moves))
   claim every yard in @yards { is_within_room(@layout, yard) }
 
 pub fn Puzzle.start(self) -> Yard { @yards[0] }
@@ -27,16 +30,29 @@ pub fn Puzzle.par(self) -> Int {
   @moves.size
 }
 
-// How often the engine changes direction. No solution at par does so less often.
-pub fn Puzzle.reversals(self) -> Int { count_reversals(@moves) }
+// How often the engine changes direction.
+pub fn Puzzle.reversals(self) -> Int {
+  // No solution at par does so less often.
+  claim result == reversals_in(@moves)
+  claim needs_reversals(@layout, @start(), @goal(), @par(), result)
+
+  count_reversals(@moves)
+}
 
 pub fn Puzzle.summary(self) -> Text {
   "par {@par()}, with {@reversals().with_noun("reversal", "reversals")}"
 }
 
 fn count_reversals(moves: [Move]) -> Int {
+  claim result == reversals_in(moves)
+
   var count = 0
-  for i in 1..moves.size { count += Int(moves[i].heading != moves[i - 1].heading) }
+  for i in 1..moves.size {
+    invariant count < i and count + reversals_in(moves[i - 1..]) == reversals_in(moves)
+
+    count += Int(moves[i].heading != moves[i - 1].heading)
+  }
+
   count
 }
 
@@ -48,13 +64,23 @@ fn longer_endings(survey: Survey, goal: Yard, endings: Endings, distance: Size) 
   proved require are_endings(survey, goal, endings, distance + 1)
   claim are_endings(survey, goal, result, distance)
   claim if not endings.is_empty() { not result.is_empty() }
+  claim every key, ending in endings { is_extended(survey, key.0, ending, distance, result) }
 
   var longer = Endings()
   for key, ending in endings {
     invariant are_endings(survey, goal, longer, distance)
     invariant every done, _ in endings { _rest.has(done) or not longer.is_empty() }
+    invariant every done, moves in endings {
+      _rest.has(done) or is_extended(survey, done.0, moves, distance, longer)
+    }
 
+    spec before = longer
     add_endings_through(survey, goal, key.0, ending, distance, edit longer)
+    prove every done, moves in endings {
+      if is_extended(survey, done.0, moves, distance, before) {
+        is_extended(survey, done.0, moves, distance, longer)
+      }
+    }
   }
 
   longer
@@ -72,16 +98,23 @@ fn add_endings_through(
   proved require are_endings(survey, goal, endings, distance)
   claim are_endings(survey, goal, endings, distance)
   claim not endings.is_empty()
+  claim only_improves(old endings, endings) and is_extended(survey, yard, ending, distance, endings)
 
   proof has_a_way_back(survey, yard, distance + 1)
   ways_back = yard.moves(survey.layout)
   for at, back in ways_back {
     invariant are_endings(survey, goal, endings, distance)
+    invariant only_improves(old endings, endings)
     invariant every i in 0..at {
       every earlier: Yard {
         if is_move(survey.layout, yard, ways_back[i], earlier)
             and survey.distances.get(earlier) == distance {
-          not endings.is_empty()
+          has_ending(
+            endings,
+            earlier,
+            ways_back[i].heading.opposite,
+            reversals_after(ways_back[i].heading.opposite, ending),
+          )
         }
       }
     }
@@ -92,6 +125,7 @@ fn add_endings_through(
     moves = [yard.undoing(back)] + ending
     proof rulebook.any_move_can_be_undone(survey.layout, yard, back, earlier)
     prove moves[1..] == ending
+    prove reversals_in(moves) == reversals_after(back.heading.opposite, ending)
     prove is_ending(survey, goal, earlier, moves, distance)
     edit best = endings.get_or_insert((earlier, moves[0].heading), moves)
     if count_reversals(moves) < count_reversals(best) { best = moves }
@@ -103,17 +137,24 @@ fn smoothest_solution(survey: Survey, goal: Yard) -> List<Move> {
   require survey.distances.has(goal)
   claim leads_to(survey.layout, survey.start, result, goal)
     and result.size == survey.distances[goal]
+  claim needs_reversals(survey.layout, survey.start, goal, result.size, reversals_in(result))
   claim never panics except ["deep recursion"]
 
   var endings = Endings()
   endings[(goal, none)] = []
   for distance in reverse 0..survey.distances[goal] {
     invariant are_endings(survey, goal, endings, distance) and not endings.is_empty()
+    invariant matches_every_solution(survey, goal, endings, distance)
 
+    spec shorter = endings
     endings = longer_endings(survey, goal, endings, distance)
+    proof longer_endings_match(survey, goal, shorter, endings, distance)
   }
 
-  endings.values().min_by(moves => count_reversals(moves)) else never
+  best = endings.values().min_by(moves => count_reversals(moves)) else never
+  prove every moves in endings.values() { reversals_in(best) <= reversals_in(moves) }
+  proof no_solution_is_smoother(survey, goal, endings, reversals_in(best))
+  best
 }
 
 // Returns the start and the yard after each move.

@@ -81,6 +81,32 @@ pub spec fn cannot_be_beaten(layout: Layout, start: Yard, goal: Yard, par: Int) 
   }
 }
 
+// How often a move is followed by one in the other direction.
+pub spec fn reversals_in(moves: [Move]) -> Int {
+  if moves.size < 2 { return 0 }
+  Int(moves[0].heading != moves[1].heading) + reversals_in(moves[1..])
+}
+
+// Whether every way to get from `start` to `goal` in `par` moves has at least this many reversals.
+pub spec fn needs_reversals(
+  layout: Layout,
+  start: Yard,
+  goal: Yard,
+  par: Int,
+  reversals: Int,
+) -> Bool {
+  every yards: List<Yard> {
+    every moves: List<Move> {
+      if is_play(layout, yards, moves)
+          and moves.size == par
+          and yards[0] == start
+          and yards[par] == goal {
+        reversals_in(moves) >= reversals
+      }
+    }
+  }
+}
+
 // No track holds more than it has room for. The one row that may be longer is the engine's, while
 // its train waits across the points, and then the excess isn't on that track.
 pub spec fn is_within_room(layout: Layout, yard: Yard) -> Bool {
