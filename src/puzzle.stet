@@ -3,7 +3,8 @@ part proofs/puzzle
 
 import ./layout { Layout }
 import ./rulebook {
-  cannot_be_beaten, is_move, is_play, is_possible, is_within_room, needs_reversals, reversals_in,
+  cannot_be_beaten, has_same_vehicles, is_move, is_play, is_possible, is_within_room,
+  needs_reversals, reversals_in,
 }
 import ./survey { Survey, has_move_to }
 import ./yard { Heading, Move, Yard }
@@ -18,6 +19,7 @@ pub type Puzzle {
   claim cannot_be_beaten(@layout, @yards[0], @yards[@moves.size], @moves.size)
   claim needs_reversals(@layout, @yards[0], @yards[@moves.size], @moves.size, reversals_in(@moves))
   claim every yard in @yards { is_within_room(@layout, yard) }
+  claim every yard in @yards { has_same_vehicles(@yards[0], yard) }
 
 pub fn Puzzle.start(self) -> Yard { @yards[0] }
 pub fn Puzzle.goal(self) -> Yard { @yards[@moves.size] }
@@ -161,13 +163,17 @@ fn smoothest_solution(survey: Survey, goal: Yard) -> List<Move> {
 fn replay(layout: Layout, start: Yard, moves: [Move], goal: Yard) -> List<Yard> {
   proved require is_within_room(layout, start) and leads_to(layout, start, moves, goal)
   claim is_play(layout, result, moves) and result[0] == start and result[moves.size] == goal
-  claim every yard in result { is_within_room(layout, yard) }
+  claim every yard in result {
+    is_within_room(layout, yard) and has_same_vehicles(start, yard)
+  }
 
   var yards: List<Yard> = [start]
   for at, move in moves {
     invariant yards.size == at + 1 and leads_to(layout, yards[at], moves[at..], goal)
+    invariant every yard in yards { has_same_vehicles(start, yard) }
 
     next = yards[at].after(layout, move)
+    proof rulebook.every_vehicle_is_kept(layout, yards[at], move, next)
     yards.push(next)
   }
 
@@ -176,7 +182,6 @@ fn replay(layout: Layout, start: Yard, moves: [Move], goal: Yard) -> List<Yard> 
 
 pub fn Puzzle.new(survey: Survey, goal: Yard) -> Puzzle {
   require survey.distances.has(goal)
-  require survey.start.fits(survey.layout)
   claim result.layout == survey.layout and result.start() == survey.start and result.goal() == goal
   claim result.moves.size == survey.distances[goal]
 

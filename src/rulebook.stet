@@ -122,6 +122,15 @@ pub spec fn is_possible(layout: Layout, yard: Yard) -> Bool {
       == (yard.rows[yard.engine_track].size <= layout.tracks[yard.engine_track].room)
 }
 
+// How many times a vehicle is on the layout.
+pub spec fn count_in(yard: Yard, vehicle: Vehicle) -> Int {
+  yard.rows.sum(row => row.count_of(vehicle))
+}
+
+pub spec fn has_same_vehicles(first: Yard, second: Yard) -> Bool {
+  every vehicle: Vehicle { count_in(first, vehicle) == count_in(second, vehicle) }
+}
+
 // The lemmas below check the rules themselves, against the harm that the spec forbids.
 
 // A car only leaves a track together with the engine, and no other track is disturbed.
@@ -144,6 +153,18 @@ pub proof fn nothing_passes_or_is_lost(layout: Layout, before: Yard, move: Move,
   claim match move.heading {
     :east => after.rows[from] + after.rows[to] == before.rows[from] + before.rows[to]
     :west => after.rows[to] + after.rows[from] == before.rows[to] + before.rows[from]
+  }
+}
+
+pub proof fn every_vehicle_is_kept(layout: Layout, before: Yard, move: Move, after: Yard) {
+  require is_move(layout, before, move, after)
+  claim has_same_vehicles(before, after)
+
+  nothing_passes_or_is_lost(layout, before, move, after)
+  (from, to) = (before.engine_track, after.engine_track)
+  prove every vehicle: Vehicle {
+    after.rows[from].count_of(vehicle) + after.rows[to].count_of(vehicle)
+      == before.rows[from].count_of(vehicle) + before.rows[to].count_of(vehicle)
   }
 }
 

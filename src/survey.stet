@@ -17,7 +17,7 @@ pub type Survey {
   pub readonly was_cut_short: Bool,
 }
   claim every goal, distance in @distances { cannot_be_beaten(@layout, @start, goal, distance) }
-  claim leads_back_to(@layout, @start, @distances)
+  claim is_possible(@layout, @start) and leads_back_to(@layout, @start, @distances)
   claim has_every_shortest_play(@layout, @start, @distances)
 
 // Whether one move leads from `yard` to a yard that's at `distance`.
