@@ -1,8 +1,11 @@
 // Picks the puzzles for a deck of cards.
+part proofs/deck
+
 import random
 import ./layout { Layout }
 import ./puzzle { Puzzle }
-import ./survey { Limits, Survey }
+import ./rulebook { count_in }
+import ./survey { Limits, Survey, has_move_to }
 import ./yard { Vehicle, Yard, engine }
 
 // Each car has a letter, and each card a number of two digits.
@@ -21,23 +24,77 @@ pub data Request { cars: CarCount, cards: CardCount, seed: Int, limits: Limits }
 pub data Deck { puzzles: List<Puzzle>, was_cut_short: Bool }
 pub type Shortfall = no_room | too_few_puzzles(found: Int)
 
+// Whether the yard has the engine and the first `cars` letters, once each, and nothing else.
+pub spec fn has_cars(yard: Yard, cars: Int) -> Bool {
+  every vehicle: Vehicle {
+    count_in(yard, vehicle) == Int(vehicle == engine or 0 <= Int(vehicle) - 'A' < cars)
+  }
+}
+
+// Whether the engine has its home track to itself, and nothing is on the points.
+pub spec fn is_at_rest(layout: Layout, yard: Yard) -> Bool {
+  yard.engine_track == layout.home and yard.rows[layout.home] == [engine] and yard.came_from is none
+}
+
+pub spec fn is_as_requested(layout: Layout, request: Request, puzzle: Puzzle) -> Bool {
+  puzzle.layout == layout
+    and 1 <= puzzle.moves.size <= request.limits.max_moves
+    and is_at_rest(layout, puzzle.yards[0])
+    and is_at_rest(layout, puzzle.yards[puzzle.moves.size])
+    and every yard in puzzle.yards { has_cars(yard, request.cars) }
+}
+
+// Whether the cars stand differently in the two starts, or in the two goals.
+pub spec fn differ(first: Puzzle, second: Puzzle) -> Bool {
+  first.yards[0].rows != second.yards[0].rows
+    or first.yards[first.moves.size].rows != second.yards[second.moves.size].rows
+}
+
+pub spec fn all_differ(puzzles: [Puzzle]) -> Bool {
+  every j in 0..puzzles.size {
+    every i in 0..j { differ(puzzles[i], puzzles[j]) }
+  }
+}
+
 // The cars are lettered in order, which makes a start quick to set out. It also means that two
 // different puzzles are never the same one with its cars renamed.
 fn random_start(layout: Layout, cars: CarCount, edit rng: random.Rng) -> Yard {
   require cars <= layout.parking_room()
+  claim is_at_rest(layout, result) and has_cars(result, cars)
 
   var spaces = List<Size>()
   for id, track in layout.tracks {
+    invariant every space in spaces { space != layout.home }
+    invariant spaces.size
+      == layout.tracks[..id].sum(each => Int(each.room))
+        - if id > layout.home { Int(layout.tracks[layout.home].room) } else { 0 }
+
     if id != layout.home { spaces.grow_by(track.room, id) }
   }
 
   var rows = List.filled(layout.tracks.size, List<Vehicle>())
   rows[layout.home].push(engine)
-  for car, id in rng.sample(spaces, cars).sorted() { rows[id].push('A' + u8(car)) }
+  places = rng.sample(spaces, cars).sorted()
+  prove places.size == cars and every id in places { id != layout.home }
+  for car, id in places {
+    invariant rows.size == layout.tracks.size and rows[layout.home] == [engine]
+    invariant every vehicle: Vehicle {
+      rows.sum(row => row.count_of(vehicle))
+        == Int(vehicle == engine or 0 <= Int(vehicle) - 'A' < car)
+    }
+
+    rows[id].push('A' + u8(car))
+  }
+
   Yard { rows, engine_track: layout.home }
 }
 
 fn different_starts(layout: Layout, cars: CarCount, edit rng: random.Rng) -> List<Yard> {
+  claim every start in result { is_at_rest(layout, start) and has_cars(start, cars) }
+  claim every j in 0..result.size {
+    every i in 0..j { result[i] != result[j] }
+  }
+
   var starts = List<Yard>()
   for _ in 0..draws_for_starts {
     if starts.size < starts_to_try { starts.push_unique(random_start(layout, cars, edit rng)) }
@@ -50,18 +107,43 @@ fn is_engine_alone_at_home(layout: Layout, yard: Yard) -> Bool {
   yard.engine_track == layout.home and yard.rows[layout.home].size == 1
 }
 
-// Returns puzzles for the goals that are farthest from the survey's start.
-fn farthest_puzzles(survey: Survey, count: Size, edit rng: random.Rng) -> List<Puzzle> {
+// Returns each yard that could be a goal, with its distance, farthest first.
+fn farthest_goals(survey: Survey, edit rng: random.Rng) -> List<(Yard, Int)> {
+  claim every goal in result { is_goal(survey, goal.0) }
+  claim result.all_distinct(goal => goal.0)
+
   var goals = List<(Yard, Int)>()
   for yard, distance in survey.distances {
+    invariant every goal in goals { is_goal(survey, goal.0) and not _rest.has(goal.0) }
+    invariant goals.all_distinct(goal => goal.0)
+
     if distance > 0 and is_engine_alone_at_home(survey.layout, yard) {
+      proof lone_vehicle_is_the_engine(survey, yard)
       goals.push((yard, distance))
     }
   }
 
+  spec found = goals
   rng.shuffle(edit goals)
+  proof permutation_distinct(goals, found, goal => goal.0)
+  spec shuffled = goals
   goals.sort_by_int(goal => -goal.1)
-  goals.first_items(count).map(goal => Puzzle.new(survey, goal.0))
+  proof permutation_distinct(goals, shuffled, goal => goal.0)
+  goals
+}
+
+// Returns puzzles for the goals that are farthest from the survey's start.
+fn farthest_puzzles(survey: Survey, count: Size, edit rng: random.Rng) -> List<Puzzle> {
+  claim every puzzle in result { is_from(survey, puzzle) }
+  claim all_differ(result)
+
+  goals = farthest_goals(survey, edit rng)
+  puzzles = goals.first_items(count).map(goal => Puzzle.new(survey, goal.0))
+  prove every i, puzzle in puzzles {
+    is_from(survey, puzzle) and puzzle.yards[puzzle.moves.size] == goals[i].0
+  }
+
+  puzzles
 }
 
 // Most reversals come first, then most moves, and then the goal that gathers the cars best.
@@ -71,22 +153,67 @@ fn merit(puzzle: Puzzle, chosen: [Puzzle]) -> (Int, Int, Int) {
   (puzzle.reversals() - repeat_penalty * repeats, puzzle.par(), empty_tracks)
 }
 
-pub fn Deck.deal(layout: Layout, request: Request) -> Deck {
-  if request.cars > layout.parking_room() { fail Shortfall.no_room }
-
-  var rng = random.new(request.seed), candidates = List<Puzzle>(), was_cut_short = false
-  for start in different_starts(layout, request.cars, edit rng) {
-    survey = Survey.explore(layout, start, request.limits)
-    candidates.append(farthest_puzzles(survey, max(goals_per_start, request.cards), edit rng))
-    was_cut_short = was_cut_short or survey.was_cut_short
+// Takes the best of the candidates, one card at a time.
+fn choose(take candidates: List<Puzzle>, cards: CardCount) -> List<Puzzle> {
+  proved require all_differ(candidates)
+  claim fails == ((old candidates).size < cards)
+  claim never (fails Shortfall.no_room)
+  claim if succeeds { result.size == cards and all_differ(result) }
+  claim if succeeds {
+    every puzzle in result { (old candidates).has(puzzle) }
   }
 
   var puzzles = List<Puzzle>()
-  while puzzles.size < request.cards {
+  while puzzles.size < cards {
+    invariant puzzles.size <= cards and puzzles.size + candidates.size == (old candidates).size
+    invariant all_differ(puzzles) and all_differ(candidates)
+    invariant every puzzle in puzzles {
+      every other in candidates { differ(puzzle, other) }
+    }
+
+    invariant every puzzle in puzzles { (old candidates).has(puzzle) }
+    invariant every puzzle in candidates { (old candidates).has(puzzle) }
+
     best = candidates.find_max_by(puzzle => merit(puzzle, puzzles))
       else fail Shortfall.too_few_puzzles(puzzles.size)
     puzzles.push(candidates.remove(best))
   }
 
-  Deck { puzzles, was_cut_short }
+  puzzles
+}
+
+pub fn Deck.deal(layout: Layout, request: Request) -> Deck {
+  claim (fails :no_room) == (request.cars > layout.parking_room())
+  claim if succeeds {
+    result.puzzles.size == request.cards and all_differ(result.puzzles)
+  }
+
+  claim if succeeds {
+    every puzzle in result.puzzles { is_as_requested(layout, request, puzzle) }
+  }
+
+  if request.cars > layout.parking_room() { fail Shortfall.no_room }
+
+  var rng = random.new(request.seed), candidates = List<Puzzle>(), was_cut_short = false
+  starts = different_starts(layout, request.cars, edit rng)
+  for at, start in starts {
+    invariant all_differ(candidates)
+    invariant every puzzle in candidates { is_as_requested(layout, request, puzzle) }
+    invariant every puzzle in candidates {
+      every i in at..starts.size { puzzle.yards[0] != starts[i] }
+    }
+
+    survey = Survey.explore(layout, start, request.limits)
+    found = farthest_puzzles(survey, max(goals_per_start, request.cards), edit rng)
+    prove every puzzle in found { is_as_requested(layout, request, puzzle) }
+    prove every puzzle in candidates {
+      every other in found { differ(puzzle, other) }
+    }
+
+    proof all_differ_when_joined(candidates, found)
+    candidates.append(found)
+    was_cut_short = was_cut_short or survey.was_cut_short
+  }
+
+  Deck { puzzles: choose(candidates, request.cards), was_cut_short }
 }

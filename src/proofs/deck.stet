@@ -1,0 +1,33 @@
+// Why a deck is what was asked for.
+part of deck
+
+spec fn is_goal(survey: Survey, yard: Yard) -> Bool {
+  survey.distances.get(yard) is some(distance) and distance > 0 and is_at_rest(survey.layout, yard)
+}
+
+spec fn is_from(survey: Survey, puzzle: Puzzle) -> Bool {
+  goal = puzzle.yards[puzzle.moves.size]
+  puzzle.layout == survey.layout
+    and puzzle.yards[0] == survey.start
+    and is_goal(survey, goal)
+    and survey.distances[goal] == puzzle.moves.size
+}
+
+// A move leads back from the yard, and only the engine can make one.
+proof fn lone_vehicle_is_the_engine(survey: Survey, yard: Yard) {
+  require survey.distances.get(yard) is some(distance) and distance > 0
+  require yard.engine_track == survey.layout.home and yard.rows[yard.engine_track].size == 1
+  claim is_at_rest(survey.layout, yard)
+
+  prove rulebook.is_possible(survey.layout, yard)
+  prove has_move_to(survey.layout, survey.distances, yard, survey.distances[yard] - 1)
+}
+
+proof fn all_differ_when_joined(first: [Puzzle], second: [Puzzle]) {
+  require all_differ(first), all_differ(second)
+  require every puzzle in first {
+    every other in second { differ(puzzle, other) }
+  }
+
+  claim all_differ(first + second)
+}
