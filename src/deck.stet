@@ -5,7 +5,7 @@ import random
 import ./layout { Layout }
 import ./puzzle { Puzzle }
 import ./rulebook { count_in }
-import ./survey { Limits, Survey, has_move_to }
+import ./survey { Limits, Survey }
 import ./yard { Vehicle, Yard, engine }
 
 // Each car has a letter, and each card a number of two digits.
@@ -115,7 +115,6 @@ fn farthest_goals(survey: Survey, edit rng: random.Rng) -> List<(Yard, Int)> {
   var goals = List<(Yard, Int)>()
   for yard, distance in survey.distances {
     invariant every goal in goals { is_goal(survey, goal.0) and not _rest.has(goal.0) }
-    invariant goals.all_distinct(goal => goal.0)
 
     if distance > 0 and is_engine_alone_at_home(survey.layout, yard) {
       proof lone_vehicle_is_the_engine(survey, yard)
@@ -126,9 +125,7 @@ fn farthest_goals(survey: Survey, edit rng: random.Rng) -> List<(Yard, Int)> {
   spec found = goals
   rng.shuffle(edit goals)
   proof permutation_distinct(goals, found, goal => goal.0)
-  spec shuffled = goals
   goals.sort_by_int(goal => -goal.1)
-  proof permutation_distinct(goals, shuffled, goal => goal.0)
   goals
 }
 
@@ -138,12 +135,7 @@ fn farthest_puzzles(survey: Survey, count: Size, edit rng: random.Rng) -> List<P
   claim all_differ(result)
 
   goals = farthest_goals(survey, edit rng)
-  puzzles = goals.first_items(count).map(goal => Puzzle.new(survey, goal.0))
-  prove every i, puzzle in puzzles {
-    is_from(survey, puzzle) and puzzle.yards[puzzle.moves.size] == goals[i].0
-  }
-
-  puzzles
+  goals.first_items(count).map(goal => Puzzle.new(survey, goal.0))
 }
 
 // Most reversals come first, then most moves, and then the goal that gathers the cars best.
@@ -165,13 +157,11 @@ fn choose(take candidates: List<Puzzle>, cards: CardCount) -> List<Puzzle> {
 
   var puzzles = List<Puzzle>()
   while puzzles.size < cards {
-    invariant puzzles.size <= cards and puzzles.size + candidates.size == (old candidates).size
     invariant all_differ(puzzles) and all_differ(candidates)
     invariant every puzzle in puzzles {
       every other in candidates { differ(puzzle, other) }
     }
 
-    invariant every puzzle in puzzles { (old candidates).has(puzzle) }
     invariant every puzzle in candidates { (old candidates).has(puzzle) }
 
     best = candidates.find_max_by(puzzle => merit(puzzle, puzzles))

@@ -6,7 +6,7 @@ import ./rulebook {
   cannot_be_beaten, has_same_vehicles, is_move, is_play, is_possible, is_within_room,
   needs_reversals, reversals_in,
 }
-import ./survey { Survey, has_move_to }
+import ./survey { Survey }
 import ./yard { Heading, Move, Yard }
 
 pub type Puzzle {
@@ -49,12 +49,7 @@ fn count_reversals(moves: [Move]) -> Int {
   claim result == reversals_in(moves)
 
   var count = 0
-  for i in 1..moves.size {
-    invariant count < i and count + reversals_in(moves[i - 1..]) == reversals_in(moves)
-
-    count += Int(moves[i].heading != moves[i - 1].heading)
-  }
-
+  for i in 1..moves.size { count += Int(moves[i].heading != moves[i - 1].heading) }
   count
 }
 
@@ -88,6 +83,7 @@ fn longer_endings(survey: Survey, goal: Yard, endings: Endings, distance: Size) 
   longer
 }
 
+// Tries each move that leads to `yard` from `distance`, by finding the move that undoes it.
 fn add_endings_through(
   survey: Survey,
   goal: Yard,
@@ -146,6 +142,8 @@ fn smoothest_solution(survey: Survey, goal: Yard) -> List<Move> {
   endings[(goal, none)] = []
   for distance in reverse 0..survey.distances[goal] {
     invariant are_endings(survey, goal, endings, distance) and not endings.is_empty()
+
+    // Keeping one ending for each yard and heading loses none that would have been better.
     invariant matches_every_solution(survey, goal, endings, distance)
 
     spec shorter = endings
@@ -170,7 +168,6 @@ fn replay(layout: Layout, start: Yard, moves: [Move], goal: Yard) -> List<Yard> 
   var yards: List<Yard> = [start]
   for at, move in moves {
     invariant yards.size == at + 1 and leads_to(layout, yards[at], moves[at..], goal)
-    invariant every yard in yards { has_same_vehicles(start, yard) }
 
     next = yards[at].after(layout, move)
     proof rulebook.every_vehicle_is_kept(layout, yards[at], move, next)

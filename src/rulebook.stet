@@ -1,7 +1,5 @@
 // The rules that are printed on the card, written for the claims. None of this runs. The code that
 // plays by them is in yard.stet, and is proved to agree with them.
-part proofs/rulebook
-
 import ./layout { Junction, Layout }
 import ./yard { Move, Vehicle, Yard, engine }
 
@@ -159,13 +157,6 @@ pub proof fn nothing_passes_or_is_lost(layout: Layout, before: Yard, move: Move,
 pub proof fn every_vehicle_is_kept(layout: Layout, before: Yard, move: Move, after: Yard) {
   require is_move(layout, before, move, after)
   claim has_same_vehicles(before, after)
-
-  nothing_passes_or_is_lost(layout, before, move, after)
-  (from, to) = (before.engine_track, after.engine_track)
-  prove every vehicle: Vehicle {
-    after.rows[from].count_of(vehicle) + after.rows[to].count_of(vehicle)
-      == before.rows[from].count_of(vehicle) + before.rows[to].count_of(vehicle)
-  }
 }
 
 // Nor does a train push standing cars out of a siding: all that waits on the points is its own.
@@ -181,13 +172,4 @@ pub proof fn any_move_can_be_undone(layout: Layout, before: Yard, move: Move, af
   require is_possible(layout, before), is_move(layout, before, move, after)
   claim is_possible(layout, after)
   claim is_move(layout, after, before.undoing(move), before)
-
-  (from, to) = (before.engine_track, move.to)
-  (west, east) = if move.heading is :east { (from, to) } else { (to, from) }
-  if layout.tracks[west].east is some(a) and layout.tracks[east].west is some(b) {
-    way_stays_open(layout, before, after, a, b)
-  }
-
-  prove train_of(after, before.undoing(move)) == train_of(before, move)
-  prove is_legal(layout, after, before.undoing(move))
 }

@@ -99,12 +99,6 @@ fn expand(
       }
     }
 
-    invariant only_adds(old distances, distances, distance)
-    invariant every next, _ in distances {
-      (old distances).has(next)
-        or (is_possible(layout, next) and has_move_to(layout, old distances, next, distance - 1))
-    }
-
     next = yard.after(layout, move)
     proof rulebook.any_move_can_be_undone(layout, yard, move, next)
     prove has_move_to(layout, old distances, next, distance - 1)

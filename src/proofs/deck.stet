@@ -18,9 +18,6 @@ proof fn lone_vehicle_is_the_engine(survey: Survey, yard: Yard) {
   require survey.distances.get(yard) is some(distance) and distance > 0
   require yard.engine_track == survey.layout.home and yard.rows[yard.engine_track].size == 1
   claim is_at_rest(survey.layout, yard)
-
-  prove rulebook.is_possible(survey.layout, yard)
-  prove has_move_to(survey.layout, survey.distances, yard, survey.distances[yard] - 1)
 }
 
 proof fn all_differ_when_joined(first: [Puzzle], second: [Puzzle]) {

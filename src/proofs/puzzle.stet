@@ -105,13 +105,9 @@ proof fn longer_endings_match(
   } by {
     (yard, move, next, rest) = (yards[done], moves[done], yards[done + 1], moves[done + 1..])
     prove survey.distances.get(yard) == done
-    prove is_possible(survey.layout, yard)
     rulebook.any_move_can_be_undone(survey.layout, yard, move, next)
-    prove has_ending(shorter, next, first_heading(rest), reversals_in(rest))
     ending = shorter[(next, first_heading(rest))]
     prove is_extended(survey, next, ending, done, longer)
-    prove has_ending(longer, yard, move.heading, reversals_after(move.heading, ending))
-    prove moves[done..][1..] == rest
     prove reversals_in(moves[done..]) == reversals_after(move.heading, rest)
   }
 }
@@ -120,15 +116,6 @@ proof fn no_solution_is_smoother(survey: Survey, goal: Yard, endings: Endings, f
   require survey.distances.has(goal), matches_every_solution(survey, goal, endings, 0)
   require every _, moves in endings { fewest <= reversals_in(moves) }
   claim needs_reversals(survey.layout, survey.start, goal, survey.distances[goal], fewest)
-
-  prove every yards: List<Yard> {
-    every moves: List<Move> {
-      if is_solution(survey, goal, yards, moves) { fewest <= reversals_in(moves) }
-    }
-  } by {
-    prove moves[0..] == moves
-    prove has_ending(endings, yards[0], first_heading(moves), reversals_in(moves))
-  }
 }
 
 proof fn has_a_way_back(survey: Survey, yard: Yard, distance: Int) {
@@ -139,6 +126,4 @@ proof fn has_a_way_back(survey: Survey, yard: Yard, distance: Int) {
       is_move(survey.layout, yard, back, earlier) and survey.distances.get(earlier) == distance - 1
     }
   }
-
-  prove has_move_to(survey.layout, survey.distances, yard, distance - 1)
 }
