@@ -54,3 +54,37 @@ test "says when the layout can't give what's asked" {
   lone = layout_file.parse("siding A 3 west of P\nsiding B 3 east of P\nengine A")
   expect Deck.deal(lone, request(cars: 2, cards: 1)) fails :too_few_puzzles(0)
 }
+
+test "the engine's own track has no room for cars, wherever it's listed" {
+  layout = layout_file.parse(samples.wharf_text.replace("engine Spur", "engine Shed"))
+  expect Deck.deal(layout, request(cars: 9, cards: 1)) fails :no_room
+  expect layout.parking_room() == 8
+}
+
+// The order that NOTES.md gives, for a card that follows `earlier`.
+fn rank(puzzle: Puzzle, earlier: [Puzzle]) -> (Int, Int, Int) {
+  repeats = earlier.count(other => other.start() == puzzle.start())
+  tracks_used = puzzle.goal().rows.count(row => not row.is_empty())
+  (puzzle.reversals() - 2 * repeats, puzzle.par(), -tracks_used)
+}
+
+test "no card is passed over for one with fewer reversals, a lower par or a more scattered goal" {
+  puzzles = Deck.deal(mill(), request(cars: 2, cards: 80, max_moves: each(7, 24))).puzzles
+  for at, puzzle in puzzles {
+    expect puzzles[at..].all(later => rank(later, puzzles[..at]) <= rank(puzzle, puzzles[..at]))
+  }
+}
+
+test "a layout that's full has one start, and can still fill the largest deck" {
+  layout =
+    layout_file.parse(samples.wharf_text.replace("Spur 3", "Spur 4").replace("Quay 3", "Quay 1"))
+  deck = Deck.deal(layout, request(cars: 5, cards: 99))
+  expect Set.of(ends(deck)).size == 99 and Set.of(ends(deck).map(pair => pair.0)).size == 1
+}
+
+test "a deck says that it was cut short, unless it's the one that no limit would give" {
+  whole = request(cars: 2, cards: 3, max_moves: 4)
+  limited = Request { ..whole, limits: Limits { ..whole.limits, max_yards: each(30..120) } }
+  deck = Deck.deal(mill(), limited)
+  expect deck.was_cut_short or ends(deck) == ends(Deck.deal(mill(), whole))
+}

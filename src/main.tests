@@ -141,6 +141,17 @@ test "two runs into one folder don't mix their cards" with scenarios {
   })
 }
 
+test "the same seed gives the same deck, and another seed another" with scenarios {
+  with_tool(() => {
+    fronts = [7, 7, 8].map(seed => {
+      expect run_command("wharf --cars 4 --seed {seed}").exit_code == 0
+      List.filled_by(6, i => read_file("cards/card-0{i + 1}-front.svg"))
+    })
+
+    expect fronts[0] == fronts[1] and fronts[0] != fronts[2]
+  })
+}
+
 test "exits with 3 if a card can't be saved" with scenarios {
   with_tool(() => {
     expect run_command("wharf --cars 2 --out bad").exit_code == 3

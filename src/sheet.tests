@@ -95,9 +95,23 @@ pub data Panel { words: List<Text>, vehicles: Map<u8, Spot>, trail: List<Spot> }
 // The panels are in reading order, and so are the words that are outside them.
 pub data Sheet { railway: Railway, rails: List<Rails>, panels: List<Panel>, words: List<Text> }
 
+// The rails are shown, with a buffer stop at each end that leads nowhere, and at no other.
+fn check_ends(plan: Element, lines: [List<Spot>]) {
+  expect plan.all("use").any(layer => layer.attributes["href"] == "#lines")
+
+  buffers = plan.all("rect").filter(rect => rect.number("width") < 10.0)
+  ends = lines.flat_map(line => [line[0], line[line.size - 1]])
+  for end in ends {
+    is_dead_end = ends.count(other => other.is_at(end)) == 1
+    expect buffers.any(buffer => buffer.holds(end)) == is_dead_end
+  }
+}
+
 fn read_tracks(definitions: Element) -> (Railway, List<Rails>) {
   lines = definitions.with_id("lines").children.map(line => line.points())
   plan = definitions.with_id("tracks")
+  check_ends(plan, lines)
+
   cells = plan.all("rect").filter(rect => rect.number("width") > 30.0).map(rect => rect.center())
   rails = lines.map(line => Rails { line, cells: cells.filter(cell => cell.is_on(line)) })
   tracks = rails.map(track => {
