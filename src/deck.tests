@@ -87,4 +87,10 @@ test "a deck says that it was cut short, unless it's the one that no limit would
   limited = Request { ..whole, limits: Limits { ..whole.limits, max_yards: each(30..120) } }
   deck = Deck.deal(mill(), limited)
   expect deck.was_cut_short or ends(deck) == ends(Deck.deal(mill(), whole))
+
+  // One start that's cut short is enough, whichever it is.
+  var rng = random.new(limited.seed)
+  starts = different_starts(mill(), limited.cars, edit rng)
+  expect deck.was_cut_short
+    == starts.any(start => Survey.explore(mill(), start, limited.limits).was_cut_short)
 }
