@@ -11,6 +11,7 @@
 3. No siding or track ever holds more than it has room for.
 4. Nobody can beat the printed par while keeping to the card's rules.
 5. The back of a card really leads from its start to its goal, in par moves, with a picture of each.
+6. A saved back belongs to the front that has its number.
 
 ## Other rules that a user would notice
 - At the start, the cars are lettered in order, track by track as the layout file lists them, and from west to east.
@@ -20,7 +21,7 @@
 - The same layout, options and seed give the same cards.
 - If `--max-positions` ends a search, the cards are still made, with a note on standard error.
 - Cards replace files of the same name, and nothing else in the folder is touched. So the later cards of an earlier, larger deck stay there.
-- A run that fails or is killed while it saves may leave a front with no back, but never with another deck's. A run waits while another is saving in the same folder.
+- A run that fails or is killed while it saves may leave a front with no back. A run waits while another is saving in the same folder.
 - In the pictures, a train always pushes on to the far end of the track that it stops on.
 - A layout is refused if a junction has tracks on only one side, which is most likely a misspelling, or if a track isn't joined to the rest.
 - The limits on tracks, room, cars and cards aren't from the spec. They're what a card can show, a letter can name and two digits can number.
