@@ -129,6 +129,13 @@ test "a train that's too long goes back to where its move began, and not to a tr
   expect Sheet.read(card.front()).words.join(" ").contains("the track where this one began")
 }
 
+test "the rules allow a train to push on the car that it meets, as the back shows" {
+  card = card_for(mill(), "*||A|||", "||*A|||")
+  expect pictures_in(card.front(), card)[0] == "*.|..|A.|..|..|.."
+  expect pictures_in(card.back(), card) == ["..|..|*A|..|..|.."]
+  expect Sheet.read(card.front()).words.join(" ").contains("push them along it")
+}
+
 type Count = Int where 1 <= it <= 300
 
 test "the panels stay on the sheet and apart, however many there are" (
