@@ -54,13 +54,13 @@ fn check_train(sheet: Sheet, now: Position, run: Run, picture: Panel) {
   }
 }
 
-// Only the engine's row has moved, and only forward.
+// Only what's coupled to the engine has moved, and only forward.
 fn check_motion(run: Run, before: Panel, after: Panel) {
   expect after.vehicles.keys().sorted() == before.vehicles.keys().sorted()
   for letter, spot in after.vehicles {
     was = before.vehicles[letter]
     if spot.is_at(was) { continue }
-    expect run.after.rows[run.to].bytes.has(letter) and (spot.x > was.x) == run.is_eastward
+    expect run.coupled().bytes.has(letter) and (spot.x > was.x) == run.is_eastward
   }
 }
 

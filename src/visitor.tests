@@ -33,6 +33,9 @@ pub data Position { rows: List<Text>, must_return_to: Int? = none }
 // The cars that are pushed and pulled are from west to east too.
 pub data Run { is_eastward: Bool, to: Int, pushed: Text, pulled: Text, after: Position }
 
+// The vehicles that the words let a run move. A train stops as soon as it meets other cars.
+pub fn Run.coupled(self) -> Text { "{@pulled}*{@pushed}" }
+
 pub fn Position.engine_track(self) -> Int {
   @rows.find_where(row => row.has('*')) else panic("no engine")
 }
