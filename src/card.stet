@@ -13,9 +13,10 @@ const largest_scale = 1.7
 const rules: List<(Text, Text)> = [
   ("Moves", "A move is one run in one direction, from one track to another. Any stop ends it."),
   ("", "Change tracks only at the points, and never where two lines just cross."),
-  ("Coupling", "Couple and uncouple for free, but only between moves."),
+  ("Coupling", "Coupling and uncoupling are free, but uncouple only between moves."),
   ("", "Cars only move with the engine: push all ahead, and pull any you like."),
-  ("No passing", "You may run through empty tracks. On a track with cars, couple up and stop."),
+  ("No passing", "You may run through empty tracks. On a track with cars, couple up to them,"),
+  ("", "push them along it if you like, and stop on that track. That's all one move."),
   ("Room", "The number by a track's name is the most it holds. The engine counts as one."),
   ("Too long?", "Let the train's tail wait on the points. Your next move must end on the track"),
   ("", "where this one began, with a train that fits there. Never leave a car on the points."),
@@ -91,7 +92,7 @@ fn Card.front_panel(self, name: Str, scene: Scene, y: F64) -> Html {
 fn printed_rules() -> Html {
   var lines = List<Html>()
   for i, (lead, rest) in rules {
-    y = 948 + 24 * i
+    y = 942 + 23 * i
     lines.push("""
       <text x="146" y="{y}" font-size="16" font-weight="bold" text-anchor="end" fill="#a5281b">{lead}</text>
       <text x="160" y="{y}" font-size="16">{rest}</text>

@@ -8,10 +8,12 @@ pub const rules: List<Text> = [
   "A move is one run in one direction, from one track to another. Any stop ends it.",
   "Change tracks only at the points, and never where two lines just cross.",
   "Coupling",
-  "Couple and uncouple for free, but only between moves.",
+  "Coupling and uncoupling are free, but uncouple only between moves.",
   "Cars only move with the engine: push all ahead, and pull any you like.",
   "No passing",
-  "You may run through empty tracks. On a track with cars, couple up and stop.",
+  "You may run through empty tracks.",
+  "On a track with cars, couple up to them, push them along it if you like, and stop on that track.",
+  "That's all one move.",
   "Room",
   "The number by a track's name is the most it holds. The engine counts as one.",
   "Too long?",
@@ -33,8 +35,8 @@ pub data Position { rows: List<Text>, must_return_to: Int? = none }
 // The cars that are pushed and pulled are from west to east too.
 pub data Run { is_eastward: Bool, to: Int, pushed: Text, pulled: Text, after: Position }
 
-// The vehicles that the words let a run move. A train stops as soon as it meets other cars.
-pub fn Run.coupled(self) -> Text { "{@pulled}*{@pushed}" }
+// The vehicles that the words let a run move: its train, and the cars that it couples up to.
+pub fn Run.coupled(self) -> Text { @after.rows[@to] }
 
 pub fn Position.engine_track(self) -> Int {
   @rows.find_where(row => row.has('*')) else panic("no engine")
