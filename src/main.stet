@@ -64,6 +64,9 @@ fn save(deck: Deck, folder: Path) {
 }
 
 fn run(options: Options) {
+  // Printing to a closed pipe ends the program at once, so nothing is left to save by then.
+  claim before io.save(_, _, _) { Console.print never called }
+
   deck = deal(read_layout(options.layout), options)
   folder: Path = if options.out is some(out) { out.path() } else { "cards" }
   save(deck, folder) catch e { fail Stop { exit_code: 3, message: "{e}" } }
