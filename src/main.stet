@@ -48,18 +48,19 @@ fn deal(layout: Layout, options: Options) -> Deck {
   }
 }
 
+fn card_name(number: Int) -> Text { "card-{number.zero_pad(2)}" }
+
 fn save(deck: Deck, folder: Path) {
   io.make_folders(folder)
   _lock = io.lock("{folder}/")
   for index, puzzle in deck.puzzles {
     card = Card(puzzle, index + 1)
-    name = "card-{(index + 1).zero_pad(2)}"
+    name = card_name(index + 1)
 
     // If the run stopped between the two saves, an earlier deck's back would pass for this card's.
     io.remove("{folder}/{name}-back.svg")
     io.save("{folder}/{name}-front.svg", card.front())
     io.save("{folder}/{name}-back.svg", card.back())
-    Console.print("{name}: {puzzle.summary()}")
   }
 }
 
@@ -70,6 +71,7 @@ fn run(options: Options) {
   deck = deal(read_layout(options.layout), options)
   folder: Path = if options.out is some(out) { out.path() } else { "cards" }
   save(deck, folder) catch e { fail Stop { exit_code: 3, message: "{e}" } }
+  for index, puzzle in deck.puzzles { Console.print("{card_name(index + 1)}: {puzzle.summary()}") }
   if deck.was_cut_short {
     Log.line("shunt: every par is exact, but a higher --max-positions may find harder puzzles")
   }
