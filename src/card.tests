@@ -1,6 +1,7 @@
 import ./audit { Solved, check_card }
 import ./layout { Layout }
 import ./layout_file
+import ./lettering { collisions }
 import ./samples { mill, position_of, railway_of, random_layout, random_yard, wharf, yard }
 import ./sheet { Sheet }
 import ./survey { Limits, Survey }
@@ -134,6 +135,21 @@ test "the rules allow a train to push on the car that it meets, as the back show
   expect pictures_in(card.front(), card)[0] == "*.|..|A.|..|..|.."
   expect pictures_in(card.back(), card) == ["..|..|*A|..|..|.."]
   expect Sheet.read(card.front()).words.join(" ").contains("push them along it")
+}
+
+test "a title in capitals stays clear of the par" {
+  text = samples.wharf_text.replace("Pocket Wharf", "WEST BROMWICH MODEL RAILWAY")
+  expect collisions(card_for(layout_file.parse(text), "*|A||", "*||A|").front()) == []
+}
+
+test "the names of short tracks stay apart, and inside their frame" {
+  layout = layout_file.parse("""
+    siding Headshunt 1 west of P
+    track Weighbridge 1 from P to Q
+    siding Warehouse 9 east of Q
+    engine Warehouse
+    """)
+  expect collisions(card_for(layout, "|A|*", "A||*").front()) == []
 }
 
 type Count = Int where 1 <= it <= 300

@@ -3,7 +3,7 @@
 import ./visitor { Position, Railway, Stretch }
 
 // `text` is all the text inside the element.
-data Element { name: Text, attributes: Map<Text, Text>, children: List<Element>, text: Text }
+pub data Element { name: Text, attributes: Map<Text, Text>, children: List<Element>, text: Text }
 
 fn unescaped(text: Str) -> Text {
   var plain: Text = text
@@ -23,7 +23,7 @@ fn opened_by(tag: Str) -> Element {
   Element { name, attributes, children: [], text: "" }
 }
 
-fn parse(svg: Str) -> Element {
+pub fn parse(svg: Str) -> Element {
   var open: List<Element> = [opened_by("document")]
   for piece in svg.split('<').list()[1..] {
     (tag, some(text)) = piece.cut('>') else panic("a tag has no end")
@@ -42,18 +42,20 @@ fn parse(svg: Str) -> Element {
   open[0].children[0]
 }
 
-fn Element.all(self, name: Str) -> List<Element> { @children.filter(child => child.name == name) }
+pub fn Element.all(self, name: Str) -> List<Element> {
+  @children.filter(child => child.name == name)
+}
 
-fn Element.with_id(self, id: Str) -> Element {
+pub fn Element.with_id(self, id: Str) -> Element {
   @children.first_where(child => child.attributes.get("id") == id) else panic("{id} is missing")
 }
 
 // The numbers in a value such as "1,2 3,4" or "translate(1 2) scale(3)".
-fn Element.numbers(self, attribute: Str) -> List<F64> {
+pub fn Element.numbers(self, attribute: Str) -> List<F64> {
   @attributes[attribute].split_in(ascii_set(" ,()")).filter_map(word => word.to_float())
 }
 
-fn Element.number(self, attribute: Str) -> F64 { @numbers(attribute)[0] }
+pub fn Element.number(self, attribute: Str) -> F64 { @numbers(attribute)[0] }
 
 pub data Spot { x: F64, y: F64 }
 

@@ -1,0 +1,117 @@
+// Checks that the words on one side of a card can be read, by measuring them in real fonts.
+import ./sheet { Element }
+
+// The width of each character from the space to the tilde, in thousandths of the font's size. The
+// first two are Arial's. The third is DejaVu Serif's, a wide stand-in where there's no Georgia.
+const sans: List<Int> = [
+  278, 278, 355, 556, 556, 889, 667, 191, 333, 333, 389, 584, 278, 333, 278, 278, 556, 556, 556,
+  556, 556, 556, 556, 556, 556, 556, 278, 278, 584, 584, 584, 556, 1015, 667, 667, 722, 722, 667,
+  611, 778, 722, 278, 500, 667, 556, 833, 722, 778, 667, 778, 722, 667, 611, 722, 667, 944, 667,
+  667, 611, 278, 278, 278, 469, 556, 333, 556, 556, 500, 556, 556, 278, 556, 556, 222, 222, 500,
+  222, 833, 556, 556, 556, 556, 333, 500, 278, 556, 500, 722, 500, 500, 500, 334, 260, 334, 584,
+]
+
+const sans_bold: List<Int> = [
+  278, 333, 474, 556, 556, 889, 722, 238, 333, 333, 389, 584, 278, 333, 278, 278, 556, 556, 556,
+  556, 556, 556, 556, 556, 556, 556, 333, 333, 584, 584, 584, 611, 975, 722, 722, 722, 722, 667,
+  611, 778, 722, 278, 556, 722, 611, 833, 722, 778, 667, 778, 722, 667, 611, 722, 667, 944, 667,
+  667, 611, 333, 278, 333, 584, 556, 333, 556, 611, 556, 611, 556, 333, 611, 611, 278, 278, 556,
+  278, 889, 611, 611, 611, 611, 389, 556, 333, 611, 556, 778, 556, 556, 500, 389, 280, 389, 584,
+]
+
+const serif_bold: List<Int> = [
+  348, 439, 521, 838, 696, 950, 903, 306, 473, 473, 523, 838, 348, 415, 348, 365, 696, 696, 696,
+  696, 696, 696, 696, 696, 696, 696, 369, 369, 838, 838, 838, 586, 1000, 776, 845, 796, 867, 762,
+  710, 854, 945, 468, 473, 869, 703, 1107, 914, 871, 752, 871, 831, 722, 744, 872, 776, 1123, 776,
+  714, 730, 473, 365, 473, 838, 500, 500, 648, 699, 609, 699, 636, 430, 699, 727, 380, 362, 693,
+  380, 1058, 727, 667, 699, 699, 527, 563, 462, 727, 581, 861, 596, 581, 568, 643, 364, 643, 838,
+]
+
+// Any character that isn't ASCII is taken to be square, as in Chinese.
+fn width_in(font: [Int], words: Str) -> F64 {
+  F64(words.char_list().sum(c => if Int(c) < 127 { font[Int(c) - 32] } else { 1000 })) / 1000.0
+}
+
+data Bounds { left: F64, top: F64, right: F64, bottom: F64 }
+
+fn Bounds.of_text(text: Element) -> Bounds {
+  is_bold = text.attributes.has("font-weight")
+  font = if text.attributes.has("font-family") {
+    serif_bold
+  } else if is_bold {
+    sans_bold
+  } else {
+    sans
+  }
+
+  bolder = text.all("tspan").sum(span => width_in(sans_bold, span.text) - width_in(font, span.text))
+  (x, y, size) = (text.number("x"), text.number("y"), text.number("font-size"))
+  width = (width_in(font, text.text) + bolder) * size
+  left = match text.attributes.get("text-anchor") else "start" {
+    "middle" => x - width / 2.0
+    "end" => x - width
+    else => x
+  }
+
+  Bounds { left, top: y - 0.75 * size, right: left + width, bottom: y + 0.22 * size }
+}
+
+fn Bounds.of_shape(shape: Element) -> Bounds {
+  if shape.name == "circle" {
+    (x, y, r) = (shape.number("cx"), shape.number("cy"), shape.number("r"))
+    return Bounds { left: x - r, top: y - r, right: x + r, bottom: y + r }
+  }
+
+  (left, top) = if shape.attributes.has("x") {
+    (shape.number("x"), shape.number("y"))
+  } else {
+    (0.0, 0.0)
+  }
+
+  Bounds { left, top, right: left + shape.number("width"), bottom: top + shape.number("height") }
+}
+
+// Where this part of the plan is on the page.
+fn Bounds.in_picture(self, picture: Element) -> Bounds {
+  [x, y, scale] = picture.numbers("transform") else panic("a picture has a place and a scale")
+  Bounds {
+    left: x + @left * scale,
+    top: y + @top * scale,
+    right: x + @right * scale,
+    bottom: y + @bottom * scale,
+  }
+}
+
+fn Bounds.overlaps(self, other: Bounds) -> Bool {
+  @left < other.right and other.left < @right and @top < other.bottom and other.top < @bottom
+}
+
+fn Bounds.holds(self, other: Bounds) -> Bool {
+  @left <= other.left and other.right <= @right and @top <= other.top and other.bottom <= @bottom
+}
+
+// Lists the words that run into others, or across the edge of a frame, a banner or a badge.
+pub fn collisions(svg: Str) -> List<Text> {
+  page = sheet.parse(svg)
+  names = page.all("defs")[0].with_id("tracks").all("text")
+  var texts = page.all("text").map(text => (text.text, Bounds.of_text(text)))
+  for picture in page.all("g") {
+    for name in names {
+      texts.push((name.text, Bounds.of_text(name).in_picture(picture)))
+    }
+  }
+
+  shapes = (page.all("rect") + page.all("circle")).map(shape => Bounds.of_shape(shape))
+  var found = List<Text>()
+  for i, (words, bounds) in texts {
+    if shapes.any(shape => shape.overlaps(bounds) and not shape.holds(bounds)) {
+      found.push_unique("{words} crosses an edge")
+    }
+
+    for (earlier, other) in texts[..i] {
+      if other.overlaps(bounds) { found.push_unique("{earlier} runs into {words}") }
+    }
+  }
+
+  found
+}
