@@ -1,3 +1,4 @@
+import random
 import ./audit { Solved, check_card }
 import ./layout { Layout }
 import ./layout_file
@@ -50,8 +51,7 @@ test "the front shows the start, the goal and the par" {
 type Cars = Int where 1 <= it <= 8
 
 // A card for one of the farthest goals from a start that has the engine anywhere.
-fn random_card(seed: Int, cars: Cars) -> Card {
-  layout = random_layout(seed)
+fn random_card(layout: Layout, seed: Int, cars: Cars) -> Card {
   start = random_yard(layout, cars, seed)
   survey = Survey.explore(layout, start, Limits { max_moves: 12, max_yards: 300 })
   goals = survey.distances.keys().filter(goal => goal.came_from is none)
@@ -62,7 +62,7 @@ test "on any layout, the front has the tracks, and the start above the goal" (
   seed: Int,
   cars: Cars,
 ) {
-  card = random_card(seed, cars)
+  card = random_card(random_layout(seed), seed, cars)
   front = Sheet.read(card.front())
   expect front.railway == railway_of(card.puzzle.layout)
   expect front.panels.map(panel => (panel.words.join(" "), front.position_in(panel)))
@@ -96,7 +96,7 @@ fn audited(card: Card) -> Solved {
 }
 
 test "on any layout, the back solves the front at par" (seed: Int, cars: Cars) {
-  _ = audited(random_card(seed, cars))
+  _ = audited(random_card(random_layout(seed), seed, cars))
 }
 
 test "the back shows the engine running round its car" {
@@ -150,6 +150,29 @@ test "the names of short tracks stay apart, and inside their frame" {
     engine Warehouse
     """)
   expect collisions(card_for(layout, "|A|*", "A||*").front()) == []
+}
+
+// A word of up to 40 characters, which may all be the widest that there are.
+fn random_word(edit rng: random.Rng) -> Text {
+  var word = ""
+  for _ in 0..=rng.below(4) {
+    letter: Text = if rng.below(20) == 0 { "駅" } else { "{Char('!' + u8(rng.below(94)))}" }
+    word.add(letter.repeat(1 + rng.below(10)))
+  }
+
+  word
+}
+
+test "on any layout, with any names, all the words stay apart and in their places" (
+  seed: Int,
+  cars: Cars,
+) {
+  var rng = random.new(seed), layout = random_layout(seed)
+  layout.title = "{random_word(edit rng)} {random_word(edit rng)}"
+  for id in 0..layout.tracks.size { layout.tracks[id].name = random_word(edit rng) }
+
+  card = random_card(layout, seed, cars)
+  expect collisions(card.front()) + collisions(card.back()) == []
 }
 
 type Count = Int where 1 <= it <= 300
