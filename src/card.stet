@@ -9,6 +9,9 @@ import ./scene { Scene }
 // A short puzzle on a small layout would look like a toy if it filled the sheet.
 const largest_scale = 1.7
 
+// How much wider a title's bold serif may be than the plain font.
+const title_stretch = 1.22
+
 // Par only holds if these words allow no more than rulebook.stet does. visitor.tests plays by them.
 const rules: List<(Text, Text)> = [
   ("Moves", "A move is one run in one direction, from one track to another. Any stop ends it."),
@@ -71,7 +74,7 @@ fn Card.front_heading(self) -> Html {
   cars = @puzzle.start().rows.sum(row => row.size) - 1
   """
     <rect x="36" y="36" width="768" height="124" rx="10" fill="#1f4d3a"/>
-    <text x="60" y="98" font-family="Georgia, serif" font-size="{fitted_size(title, 46.0, 600.0)}" font-weight="bold" fill="#fdf6e0">{title}</text>
+    <text x="60" y="98" font-family="Georgia, serif" font-size="{fitted_size(title, 46.0, 600.0 / title_stretch)}" font-weight="bold" fill="#fdf6e0">{title}</text>
     <text x="60" y="136" font-size="20" fill="#f1cc62">Challenge {@number} · {cars.with_noun("car", "cars")} · Can you reach the goal in {@puzzle.par().with_noun("move", "moves")}?</text>
     <circle cx="736" cy="98" r="50" fill="#a5281b" stroke="#f1cc62" stroke-width="4"/>
     <text x="736" y="80" font-size="17" font-weight="bold" text-anchor="middle" fill="#fdf6e0">PAR</text>
@@ -171,7 +174,7 @@ pub fn Card.back(self) -> Text {
     "back",
     """
       <rect x="36" y="36" width="768" height="58" rx="10" fill="#1f4d3a"/>
-      <text x="56" y="74" font-family="Georgia, serif" font-size="{fitted_size(title, 26.0, 500.0)}" font-weight="bold" fill="#fdf6e0">{title}</text>
+      <text x="56" y="74" font-family="Georgia, serif" font-size="{fitted_size(title, 26.0, 490.0 / title_stretch)}" font-weight="bold" fill="#fdf6e0">{title}</text>
       <text x="786" y="61" font-size="17" font-weight="bold" text-anchor="end" fill="#f1cc62">{@puzzle.summary()}</text>
       <text x="786" y="82" font-size="13" text-anchor="end" fill="#fdf6e0">Orange shows the way the engine came</text>
       {pictures}

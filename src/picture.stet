@@ -14,10 +14,20 @@ const car_colors: List<Text> = [
 
 pub fn number(value: F64) -> Text { value.to_fixed(2).without_trailing_zeros() }
 
-// Returns `size`, or a smaller font size if the text wouldn't fit in `width`. The reader's font
-// isn't known, so this takes letters to be on the wide side.
+// The room that a character needs in the card's plain font, at a size of 1. The reader's font isn't
+// known, so these are on the wide side.
+fn letter_width(letter: Char) -> F64 {
+  match letter {
+    ' ' | '(' | ')' | '.' | ',' | ':' | '\'' | '-' => 0.39
+    'M' | 'W' | 'm' | 'w' | '@' | '%' => 1.02
+    'a'..='z' | '0'..='9' => 0.6
+    else => min(0.78 * F64(unicode.char_width(letter)), 1.24)
+  }
+}
+
+// Returns `size`, or a smaller font size if the text wouldn't fit in `width`.
 pub fn fitted_size(text: Str, size: F64, width: F64) -> Text {
-  number(min(size, width / (0.62 * F64(max(unicode.display_width(text), 1)))))
+  number(min(size, width / max(text.char_list().sum(letter_width), 1.0)))
 }
 
 fn points(line: Line) -> Text {
@@ -25,7 +35,7 @@ fn points(line: Line) -> Text {
 }
 
 // The shaded strip on which vehicles may stand, with a cell for each, and the track's name.
-fn standing_room(track: Track, origin: Point) -> Html {
+fn standing_room(track: Track, origin: Point, name_width: F64) -> Html {
   var cells = List<Html>()
   for i in 0..track.room {
     x = number(origin.x + F64(i) * slot + 1.0)
@@ -35,7 +45,7 @@ fn standing_room(track: Track, origin: Point) -> Html {
   }
 
   length = F64(track.room) * slot
-  size = fitted_size("{track.name} ({track.room})", 15.0, max(length + 24.0, 80.0))
+  size = fitted_size("{track.name} ({track.room})", 15.0, name_width)
   """
     {cells}<text x="{number(origin.x + length / 2.0)}" y="{number(origin.y - 20.0)}" font-size="{size}" text-anchor="middle" fill="#4a4438">{track.name} <tspan font-weight="bold">({track.room})</tspan></text>
     """
@@ -52,7 +62,7 @@ pub fn tracks(layout: Layout, plan: Plan) -> Html {
   var rooms = List<Html>(), lines = List<Html>(), buffers = List<Html>()
   for id, drawn in plan.tracks {
     track = layout.tracks[id]
-    rooms.push(standing_room(track, drawn.origin))
+    rooms.push(standing_room(track, drawn.origin, plan.name_width(layout, id)))
     lines.push("<polyline points=\"{points(drawn.line)}\"/>")
     if track.west is none {
       buffers.push(buffer_stop(drawn.origin.x - 2.5, drawn.origin.y))

@@ -2,7 +2,7 @@
 //
 // Each junction has a column of its own, where its tracks curve in from both sides to meet at a
 // hub. Tracks lie in level lanes across the gaps between the columns. Gap n is west of junction n.
-import ./layout { Junction, Layout, Track }
+import ./layout { Junction, Layout, Track, TrackId }
 import ./line { Line, Point }
 
 // The length of track that one vehicle takes.
@@ -12,6 +12,7 @@ const lane_height = 54.0
 const top_margin = 36.0  // This leaves room for the first lane's names.
 const bottom_margin = 22.0
 const side_margin = 14.0
+const name_spacing = 4.0
 
 pub data DrawnTrack {
   // From hub or buffer stop to hub or buffer stop, west to east.
@@ -148,4 +149,19 @@ pub fn Plan.new(layout: Layout) -> Plan {
   }
 
   plan
+}
+
+// How wide the name above a track may be. It can overhang the track, but not the edge of the plan,
+// and no more than halfway to the next track in its lane.
+pub fn Plan.name_width(self, layout: Layout, id: TrackId) -> F64 {
+  (origin, length) = (@tracks[id].origin, standing_length(layout.tracks[id]))
+  var overhang = min(origin.x, @width - origin.x - length)
+  for other_id, other in @tracks {
+    if other_id == id or other.origin.y != origin.y { continue }
+    other_end = other.origin.x + standing_length(layout.tracks[other_id])
+    gap = max(other.origin.x - origin.x - length, origin.x - other_end)
+    overhang = min(overhang, gap / 2.0)
+  }
+
+  min(length + 2.0 * overhang - name_spacing, max(length + 24.0, 80.0))
 }
