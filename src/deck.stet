@@ -4,17 +4,15 @@ part proofs/deck
 import random
 import ./layout { Layout }
 import ./puzzle { Puzzle }
-import ./rulebook { count_in }
+import ./parking { CarCount, has_cars, is_at_rest }
 import ./survey { Limits, Survey }
-import ./yard { Vehicle, Yard, engine }
+import ./yard { Yard }
 
-// Each car has a letter, and each card a number of two digits.
-pub type CarCount = Int where 1 <= it <= 26
+// Each card has a number of two digits.
 pub type CardCount = Int where 1 <= it <= 99
 
 // How widely to look. More of these would find slightly harder puzzles, more slowly.
 const starts_to_try = 10
-const draws_for_starts = 200
 const goals_per_start = 40
 
 // A start that's already in the deck has to be this many reversals better to be used again.
@@ -23,18 +21,6 @@ const repeat_penalty = 2
 pub data Request { cars: CarCount, cards: CardCount, seed: Int, limits: Limits }
 pub data Deck { puzzles: List<Puzzle>, was_cut_short: Bool }
 pub type Shortfall = no_room | too_few_puzzles(found: Int)
-
-// Whether the yard has the engine and the first `cars` letters, once each, and nothing else.
-pub spec fn has_cars(yard: Yard, cars: Int) -> Bool {
-  every vehicle: Vehicle {
-    count_in(yard, vehicle) == Int(vehicle == engine or 0 <= Int(vehicle) - 'A' < cars)
-  }
-}
-
-// Whether the engine has its home track to itself, and nothing is on the points.
-pub spec fn is_at_rest(layout: Layout, yard: Yard) -> Bool {
-  yard.engine_track == layout.home and yard.rows[layout.home] == [engine] and yard.came_from is none
-}
 
 pub spec fn is_as_requested(layout: Layout, request: Request, puzzle: Puzzle) -> Bool {
   puzzle.layout == layout
@@ -54,53 +40,6 @@ pub spec fn all_differ(puzzles: [Puzzle]) -> Bool {
   every j in 0..puzzles.size {
     every i in 0..j { differ(puzzles[i], puzzles[j]) }
   }
-}
-
-// The cars are lettered in order, which makes a start quick to set out. It also means that two
-// different puzzles are never the same one with its cars renamed.
-fn random_start(layout: Layout, cars: CarCount, edit rng: random.Rng) -> Yard {
-  require cars <= layout.parking_room()
-  claim is_at_rest(layout, result) and has_cars(result, cars)
-
-  var spaces = List<Size>()
-  for id, track in layout.tracks {
-    invariant every space in spaces { space != layout.home }
-    invariant spaces.size
-      == layout.tracks[..id].sum(each => Int(each.room))
-        - if id > layout.home { Int(layout.tracks[layout.home].room) } else { 0 }
-
-    if id != layout.home { spaces.grow_by(track.room, id) }
-  }
-
-  var rows = List.filled(layout.tracks.size, List<Vehicle>())
-  rows[layout.home].push(engine)
-  places = rng.sample(spaces, cars).sorted()
-  prove places.size == cars and every id in places { id != layout.home }
-  for car, id in places {
-    invariant rows.size == layout.tracks.size and rows[layout.home] == [engine]
-    invariant every vehicle: Vehicle {
-      rows.sum(row => row.count_of(vehicle))
-        == Int(vehicle == engine or 0 <= Int(vehicle) - 'A' < car)
-    }
-
-    rows[id].push('A' + u8(car))
-  }
-
-  Yard { rows, engine_track: layout.home }
-}
-
-fn different_starts(layout: Layout, cars: CarCount, edit rng: random.Rng) -> List<Yard> {
-  claim every start in result { is_at_rest(layout, start) and has_cars(start, cars) }
-  claim every j in 0..result.size {
-    every i in 0..j { result[i] != result[j] }
-  }
-
-  var starts = List<Yard>()
-  for _ in 0..draws_for_starts {
-    if starts.size < starts_to_try { starts.push_unique(random_start(layout, cars, edit rng)) }
-  }
-
-  starts
 }
 
 fn is_engine_alone_at_home(layout: Layout, yard: Yard) -> Bool {
@@ -185,7 +124,7 @@ pub fn Deck.deal(layout: Layout, request: Request) -> Deck {
   if request.cars > layout.parking_room() { fail Shortfall.no_room }
 
   var rng = random.new(request.seed), candidates = List<Puzzle>(), was_cut_short = false
-  starts = different_starts(layout, request.cars, edit rng)
+  starts = parking.random_starts(layout, request.cars, starts_to_try, edit rng)
   for at, start in starts {
     invariant all_differ(candidates)
     invariant every puzzle in candidates { is_as_requested(layout, request, puzzle) }

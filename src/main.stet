@@ -3,9 +3,10 @@ import cli
 import io
 import system
 import ./card { Card }
-import ./deck { CarCount, CardCount, Deck, Request }
+import ./deck { CardCount, Deck, Request }
 import ./layout { Layout }
 import ./layout_file
+import ./parking { CarCount }
 import ./survey { Limits }
 
 // Makes shunting puzzle cards for a model railway.

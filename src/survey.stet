@@ -110,7 +110,7 @@ fn expand(
 }
 
 pub fn Survey.explore(layout: Layout, start: Yard, limits: Limits) -> Survey {
-  require start.fits(layout) and start.came_from is none
+  proved require start.fits(layout) and start.came_from is none
   claim result.layout == layout and result.start == start
   claim every _, distance in result.distances { distance <= limits.max_moves }
 
