@@ -94,3 +94,15 @@ test "a deck says that it was cut short, unless it's the one that no limit would
   expect deck.was_cut_short
     == starts.any(start => Survey.explore(mill(), start, limited.limits).was_cut_short)
 }
+
+test "a deck is dealt even if the cars are stuck in most starts" {
+  layout = layout_file.parse("""
+    siding Home 4 west of Q
+    siding Neck 1 east of Q
+    siding Far 4 west of P
+    track Main 2 from P to Q
+    siding Yard 5 west of Q
+    engine Home
+    """)
+  expect Deck.deal(layout, request(cars: 4, cards: 6)).puzzles.size == 6
+}
