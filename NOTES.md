@@ -16,7 +16,7 @@
 ## Other rules that a user would notice
 - At the start, the cars are lettered in order, track by track as the layout file lists them, and from west to east.
 - A goal gives the track and the order of every car. Where a row stands along its track doesn't count.
-- Puzzles come from up to 10 random starts, and the 40 farthest goals of each, or as many as there are cards. Most reversals wins, then highest par, then the goal that uses the fewest tracks. A start loses 2 reversals for each card that already has it.
+- Puzzles come from up to 10 random starts, and the 40 farthest goals of each, or as many as there are cards. If those are too few, up to 1,000 other starts are tried, until there are enough. Most reversals wins, then highest par, then the goal that uses the fewest tracks. A start loses 2 reversals for each card that already has it.
 - No two cards in a deck have the same start and goal. If too few puzzles are found, nothing is saved.
 - The same layout, options and seed give the same cards.
 - If `--max-positions` ends a search, the cards are still made, with a note on standard error.

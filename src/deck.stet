@@ -15,6 +15,10 @@ pub type CardCount = Int where 1 <= it <= 99
 const starts_to_try = 10
 const goals_per_start = 40
 
+// If those starts have too few puzzles, this many others are tried in turn. A large layout has
+// billions, so there has to be an end.
+const spare_starts = 1000
+
 // A start that's already in the deck has to be this many reversals better to be used again.
 const repeat_penalty = 2
 
@@ -124,7 +128,12 @@ pub fn Deck.deal(layout: Layout, request: Request) -> Deck {
   if request.cars > layout.parking_room() { fail Shortfall.no_room }
 
   var rng = random.new(request.seed), candidates = List<Puzzle>(), was_cut_short = false
-  starts = parking.random_starts(layout, request.cars, starts_to_try, edit rng)
+  var starts = parking.random_starts(layout, request.cars, starts_to_try, edit rng)
+  first_spare = starts.size
+  for start in parking.first_starts(layout, request.cars, spare_starts) {
+    starts.push_unique(start)
+  }
+
   for at, start in starts {
     invariant all_differ(candidates)
     invariant every puzzle in candidates { is_as_requested(layout, request, puzzle) }
@@ -132,14 +141,21 @@ pub fn Deck.deal(layout: Layout, request: Request) -> Deck {
       every i in at..starts.size { puzzle.yards[0] != starts[i] }
     }
 
+    if at >= first_spare and candidates.size >= request.cards { break }
+
     survey = Survey.explore(layout, start, request.limits)
     found = farthest_puzzles(survey, max(goals_per_start, request.cards), edit rng)
-    prove every puzzle in found { is_as_requested(layout, request, puzzle) }
+    prove every puzzle in found { is_as_requested(layout, request, puzzle) } by {
+      keeps_to_the_request(survey, request, puzzle)
+    }
+
     prove every puzzle in candidates {
       every other in found { differ(puzzle, other) }
     }
 
     proof all_differ_when_joined(candidates, found)
+    prove every puzzle in found { puzzle.yards[0] == start }
+    prove every i in at + 1..starts.size { start != starts[i] }
     candidates.append(found)
     was_cut_short = was_cut_short or survey.was_cut_short
   }

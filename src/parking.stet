@@ -144,3 +144,29 @@ pub fn random_starts(
 
   starts
 }
+
+// Returns every share, or the first `most` of them.
+fn first_shares(rooms: [Int], cars: Int, most: Int) -> List<List<Int>> {
+  proved require cars >= 0
+  claim every share in result { is_share(rooms, cars, share) }
+  decreases rooms.size
+
+  if most <= 0 or cars > rooms.sum() { return [] }
+  if rooms.is_empty() { return [List<Int>()] }
+
+  var shares = List<List<Int>>()
+  for count in 0..min(cars, rooms[0]) + 1 {
+    for rest in first_shares(rooms[1..], cars - count, most - shares.size) {
+      shares.push([count] + rest)
+    }
+  }
+
+  shares
+}
+
+// Returns every start, or the first `most` of them.
+pub fn first_starts(layout: Layout, cars: CarCount, most: Size) -> List<Yard> {
+  claim every start in result { is_start(layout, cars, start) }
+
+  first_shares(rooms_for_cars(layout), cars, most).map(share => set_out(layout, cars, share))
+}

@@ -20,6 +20,12 @@ proof fn lone_vehicle_is_the_engine(survey: Survey, yard: Yard) {
   claim is_at_rest(survey.layout, yard)
 }
 
+proof fn keeps_to_the_request(survey: Survey, request: Request, puzzle: Puzzle) {
+  require is_from(survey, puzzle), parking.is_start(survey.layout, request.cars, survey.start)
+  require puzzle.moves.size <= request.limits.max_moves
+  claim is_as_requested(survey.layout, request, puzzle)
+}
+
 proof fn all_differ_when_joined(first: [Puzzle], second: [Puzzle]) {
   require all_differ(first), all_differ(second)
   require every puzzle in first {
