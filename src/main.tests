@@ -165,6 +165,13 @@ test "says when the search was cut short" with scenarios {
   })
 }
 
+test "doesn't blame --cards when the search was cut short" with scenarios {
+  with_tool(() => {
+    expect run_command("wharf --cards 20 --max-positions 20")
+      == refusal(1, "--max-positions ended the search, which had found 5 puzzles")
+  })
+}
+
 test "exits with 1 if the layout can't give the cards" with scenarios {
   with_tool(() => {
     expect run_command("wharf --cars 8")
