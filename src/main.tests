@@ -104,6 +104,12 @@ test "on any layout, the deck is as it was asked for, or nothing is saved" (
       check_saved_deck(text, request, result.stdout)
     } else {
       expect result.exit_code == 1 and read_file("cards/card-01-front.svg") is none
+
+      // A refusal that doesn't name the limit on positions owes nothing to it.
+      if not result.stderr.contains("--max-positions") {
+        limits = Limits { max_moves, max_yards: 10 * max_yards + 100 }
+        expect run_for(text, Request { ..request, limits }) == result
+      }
     }
   })
 }
