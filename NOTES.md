@@ -19,7 +19,7 @@
 - Puzzles come from up to 10 random starts, and the 40 farthest goals of each, or as many as there are cards. If those are too few, up to 1,000 other starts are tried, until there are enough. Most reversals wins, then highest par, then the goal that uses the fewest tracks. A start loses 2 reversals for each card that already has it.
 - No two cards in a deck have the same start and goal. If too few puzzles are found, nothing is saved.
 - The same layout, options and seed give the same cards.
-- If `--max-positions` ends a search, the cards are still made, with a note on standard error.
+- If `--max-positions` ends a search, the cards are still made, with a note on standard error. If it leaves too few puzzles, the refusal names that limit.
 - Cards replace files of the same name, and nothing else in the folder is touched. So the later cards of an earlier, larger deck stay there.
 - A run that fails or is killed while it saves may leave a front with no back. A run waits while another is saving in the same folder.
 - In the pictures, a train always pushes on to the far end of the track that it stops on.

@@ -24,7 +24,7 @@ const repeat_penalty = 2
 
 pub data Request { cars: CarCount, cards: CardCount, seed: Int, limits: Limits }
 pub data Deck { puzzles: List<Puzzle>, was_cut_short: Bool }
-pub type Shortfall = no_room | too_few_puzzles(found: Int)
+pub type Shortfall = no_room | too_few_puzzles(found: Int) | cut_short(found: Int)
 
 pub spec fn is_as_requested(layout: Layout, request: Request, puzzle: Puzzle) -> Bool {
   puzzle.layout == layout
@@ -159,6 +159,8 @@ pub fn Deck.deal(layout: Layout, request: Request) -> Deck {
     candidates.append(found)
     was_cut_short = was_cut_short or survey.was_cut_short
   }
+
+  if was_cut_short and candidates.size < request.cards { fail Shortfall.cut_short(candidates.size) }
 
   Deck { puzzles: choose(candidates, request.cards), was_cut_short }
 }

@@ -40,6 +40,8 @@ fn deal(layout: Layout, options: Options) -> Deck {
     message = match shortfall {
       :no_room =>
         "--cars is too high: away from the engine's track, there's room for {layout.parking_room()}"
+      :cut_short(found) =>
+        "--max-positions ended the search, which had found {found.with_noun("puzzle", "puzzles")}"
       :too_few_puzzles(0) => "found no puzzle: try other --cars, more room, or higher limits"
       :too_few_puzzles(found) =>
         "--cards is too high: found only {found.with_noun("puzzle", "puzzles")}"
