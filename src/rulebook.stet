@@ -1,6 +1,8 @@
 // The rules that are printed on the card, written for the claims. None of this runs. The code that
 // plays by them is in yard.stet, and is proved to agree with them.
-import ./layout { Junction, Layout }
+part proofs/rulebook
+
+import ./layout { Junction, Layout, TrackId }
 import ./yard { Move, Vehicle, Yard, engine }
 
 // Whether a train can run east from one junction to the other, over tracks that are all empty.
@@ -151,6 +153,42 @@ pub proof fn nothing_passes_or_is_lost(layout: Layout, before: Yard, move: Move,
   claim match move.heading {
     :east => after.rows[from] + after.rows[to] == before.rows[from] + before.rows[to]
     :west => after.rows[to] + after.rows[from] == before.rows[to] + before.rows[from]
+  }
+}
+
+spec fn are_joined(layout: Layout, west: TrackId, east: TrackId) -> Bool {
+  layout.tracks.get(west)?.east is some(junction) and layout.tracks.get(east)?.west == junction
+}
+
+// Whether two tracks meet, or have up to `most` empty ones end to end between them.
+spec fn has_clear_way(
+  layout: Layout,
+  yard: Yard,
+  west: TrackId,
+  east: TrackId,
+  most: Size,
+) -> Bool {
+  decreases most
+
+  are_joined(layout, west, east) or any id, row in yard.rows {
+    most > 0
+      and row.is_empty()
+      and are_joined(layout, west, id)
+      and has_clear_way(layout, yard, id, east, most - 1)
+  }
+}
+
+// Between its two tracks, a train never leaves the rails, and never meets a car.
+pub proof fn nothing_is_in_the_way(layout: Layout, before: Yard, move: Move, after: Yard) {
+  require is_move(layout, before, move, after)
+
+  (from, to) = (before.engine_track, after.engine_track)
+  west = if move.heading is :east { from } else { to }
+  east = if move.heading is :east { to } else { from }
+  claim any most: Size { has_clear_way(layout, before, west, east, most) }
+
+  if layout.tracks[west].east is some(first) and layout.tracks[east].west is some(last) {
+    open_way_is_clear(layout, before, west, first, last, east, last)
   }
 }
 
