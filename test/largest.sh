@@ -16,3 +16,9 @@ set -eu
 test "$(wc -l < listed)" -eq 99
 test "$(ls cards | wc -l)" -eq 198
 grep -q 'every par is exact' noted
+
+# With billions of starts and no puzzle in any, it still gives up.
+code=0
+"$PROGRAM" layout.txt --cars 26 --max-moves 1 2> noted || code=$?
+test "$code" -eq 1
+grep -q 'found no puzzle' noted
