@@ -145,10 +145,7 @@ pub fn Deck.deal(layout: Layout, request: Request) -> Deck {
 
     survey = Survey.explore(layout, start, request.limits)
     found = farthest_puzzles(survey, max(goals_per_start, request.cards), edit rng)
-    prove every puzzle in found { is_as_requested(layout, request, puzzle) } by {
-      keeps_to_the_request(survey, request, puzzle)
-    }
-
+    proof keeps_to_the_request(survey, request, found)
     prove every puzzle in candidates {
       every other in found { differ(puzzle, other) }
     }

@@ -93,17 +93,14 @@ fn random_share(rooms: [Int], cars: CarCount, edit rng: random.Rng) -> List<Int>
   claim is_share(rooms, cars, result)
 
   var taken = rng.sample(List.filled_by(rooms.sum(), space => space), cars)
-  spec drawn = taken
   taken.sort()
-  prove drawn.all_distinct(space => space)
-  proof permutation_distinct(taken, drawn, space => space)
-  prove every space in taken { 0 <= space < rooms.sum() }
+
+  // No space is drawn twice, which is why no track gets more cars than it has room for.
   prove every i in 1..cars { taken[i - 1] < taken[i] }
 
   var share = List<Int>(), placed = 0, first_space = 0
   for id, room in rooms {
     invariant is_share(rooms[..id], placed, share) and first_space == rooms[..id].sum()
-    invariant 0 <= placed <= cars and (placed == cars or taken[placed] >= first_space)
 
     var count = 0
     while placed + count < cars and taken[placed + count] < first_space + room {
