@@ -1,4 +1,5 @@
-// Checks that the words on one side of a card can be read, by measuring them in real fonts.
+// Checks that the words on one side of a card can be read, by measuring them in real fonts, and the
+// cars' letters against their colors.
 import ./sheet { Element }
 
 // The width of each character from the space to the tilde, in thousandths of the font's size. The
@@ -114,4 +115,34 @@ pub fn collisions(svg: Str) -> List<Text> {
   }
 
   found
+}
+
+// WCAG's relative luminance of a color such as "#f2705f". It's all that a gray printout keeps.
+fn luminance(color: Str) -> F64 {
+  expect color.size == 7 and color.starts_with("#")
+  light = [1, 3, 5].map(at => {
+    level = F64(color[at..at + 2].parse_digits(16) else panic("{color} isn't a color")) / 255.0
+    if level <= 0.04045 { level / 12.92 } else { ((level + 0.055) / 1.055).pow(2.4) }
+  })
+
+  0.2126 * light[0] + 0.7152 * light[1] + 0.0722 * light[2]
+}
+
+fn contrast(first: Str, second: Str) -> F64 {
+  (a, b) = (luminance(first), luminance(second))
+  (max(a, b) + 0.05) / (min(a, b) + 0.05)
+}
+
+test "contrast is measured as WCAG does" {
+  colors = ["#000000", "#767676", "#777777", "#ff0000", "#0000ff", "#ffffff"]
+  expect colors.map(color => contrast(color, "#ffffff").to_fixed(2))
+    == ["21.00", "4.54", "4.48", "4.00", "8.59", "1.00"]
+}
+
+// The letter of each car in each picture, and its contrast with the body that it's drawn over.
+pub fn car_contrasts(svg: Str) -> List<(Text, F64)> {
+  sheet.parse(svg).all("g").flat_map(picture => picture.cars()).map(car => {
+    expect car.children.map(child => child.name) == ["rect", "text"]
+    (car.text, contrast(car.children[0].attributes["fill"], car.children[1].attributes["fill"]))
+  })
 }

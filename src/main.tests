@@ -1,6 +1,7 @@
 // These tests run the real main on a simulated machine.
 import server/scenarios { CommandResult, check_concurrent, read_file, run_command, write_file }
 import ./audit { Solved }
+import ./lettering
 import ./samples
 
 fn with_tool(scene: fn()) {
@@ -71,9 +72,11 @@ test "each saved back solves the front that's saved with it" with scenarios {
   })
 }
 
+const roomy_text: Str =
+  "siding Lead 3 east of P\nsiding Up 14 west of P\nsiding Down 14 west of P\nengine Lead"
+
 test "a deck can have all 26 cars" with scenarios {
   with_tool(() => {
-    text = "siding Lead 3 east of P\nsiding Up 14 west of P\nsiding Down 14 west of P\nengine Lead"
     request = Request {
       cars: 26,
       cards: 2,
@@ -81,7 +84,21 @@ test "a deck can have all 26 cars" with scenarios {
       limits: Limits { max_moves: 8, max_yards: 999 },
     }
 
-    check_saved_deck(text, request, run_for(text, request).stdout)
+    check_saved_deck(roomy_text, request, run_for(roomy_text, request).stdout)
+  })
+}
+
+test "every car's letter stands out from its car, on a gray printout too" with scenarios {
+  with_tool(() => {
+    (text, letters) =
+      each((samples.inglenook_text, "ABCDEFGHI"), (roomy_text, "ABCDEFGHIJKLMNOPQRSTUVWXYZ"))
+    write_file("layout", text)
+    expect run_command("layout --cars {letters.size} --cards 1 --max-moves 4").exit_code == 0
+    for side in ["front", "back"] {
+      cars = lettering.car_contrasts(read_file("cards/card-01-{side}.svg") else panic("no {side}"))
+      expect Set.of(cars.map(car => car.0)).keys().sorted().join("") == letters
+      expect cars.filter(((_, contrast)) => contrast < 4.5) == []
+    }
   })
 }
 

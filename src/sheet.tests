@@ -57,6 +57,11 @@ pub fn Element.numbers(self, attribute: Str) -> List<F64> {
 
 pub fn Element.number(self, attribute: Str) -> F64 { @numbers(attribute)[0] }
 
+// The vehicles in a picture, apart from the engine.
+pub fn Element.cars(self) -> List<Element> {
+  @all("g").filter(figure => figure.children[0].attributes.get("href") != "#engine")
+}
+
 pub data Spot { x: F64, y: F64 }
 
 pub fn Spot.distance_to(self, other: Spot) -> F64 { (other.x - @x).hypot(other.y - @y) }
