@@ -1,6 +1,7 @@
-// Draws the two sides of a card, each as an SVG file for an A4 sheet.
+// Draws the two sides of a card, each as an SVG file for one sheet of paper.
 import markup
 import ./caption
+import ./paper { Paper }
 import ./picture { fitted_size, number }
 import ./plan { Plan }
 import ./puzzle { Puzzle }
@@ -26,11 +27,11 @@ const rules: List<(Text, Text)> = [
   ("To win", "Match the goal's order on every track, engine included."),
 ]
 
-pub type Card { puzzle: Puzzle, number: Int, plan: Plan, scenes: List<Scene> }
+pub type Card { puzzle: Puzzle, number: Int, paper: Paper, plan: Plan, scenes: List<Scene> }
 
-pub fn Card.new(puzzle: Puzzle, card_number: Int) -> Card {
+pub fn Card.new(puzzle: Puzzle, card_number: Int, paper: Paper) -> Card {
   plan = Plan(puzzle.layout)
-  Card { puzzle, number: card_number, plan, scenes: scene.stage(plan, puzzle) }
+  Card { puzzle, number: card_number, paper, plan, scenes: scene.stage(plan, puzzle) }
 }
 
 // A part of the sheet, which is 840 by 1188.
@@ -55,9 +56,10 @@ fn Card.picture(self, scene: Scene, area: Area) -> Html {
   "<g transform=\"{place}\">{picture.scene(scene)}</g>\n"
 }
 
+// The drawing has A4's shape on any paper. SVG scales it evenly to fit the page, and centers it.
 fn Card.sheet(self, side: Str, content: Html) -> Text {
   svg: Html = """
-    <svg xmlns="http://www.w3.org/2000/svg" width="210mm" height="297mm" viewBox="0 0 840 1188" font-family="Helvetica, Arial, sans-serif" fill="#2b2925">
+    <svg xmlns="http://www.w3.org/2000/svg" width="{@paper.width}" height="{@paper.height}" viewBox="0 0 840 1188" font-family="Helvetica, Arial, sans-serif" fill="#2b2925">
     <title>{@puzzle.layout.title}, card {@number}, {side}</title>
     <defs>{picture.tracks(@puzzle.layout, @plan)}</defs>
     <rect width="840" height="1188" fill="#fff"/>

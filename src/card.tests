@@ -9,7 +9,7 @@ import ./survey { Limits, Survey }
 
 fn card_for(layout: Layout, start: Str, goal: Str) -> Card {
   survey = Survey.explore(layout, yard(start), Limits { max_moves: 30, max_yards: 100_000 })
-  Card(Puzzle.new(survey, yard(goal)), 7)
+  Card(Puzzle.new(survey, yard(goal)), 7, :a4)
 }
 
 // Reads each picture back from the SVG, as the vehicles that stand in each cell of each track.
@@ -55,7 +55,7 @@ fn random_card(layout: Layout, seed: Int, cars: Cars) -> Card {
   start = random_yard(layout, cars, seed)
   survey = Survey.explore(layout, start, Limits { max_moves: 12, max_yards: 300 })
   goals = survey.distances.keys().filter(goal => goal.came_from is none)
-  Card(Puzzle.new(survey, goals[goals.size - 1]), 7)
+  Card(Puzzle.new(survey, goals[goals.size - 1]), 7, :a4)
 }
 
 test "on any layout, the front has the tracks, and the start above the goal" (

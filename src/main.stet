@@ -6,6 +6,7 @@ import ./card { Card }
 import ./deck { CardCount, Deck, Request }
 import ./layout { Layout }
 import ./layout_file
+import ./paper { Paper }
 import ./parking { CarCount }
 import ./survey { Limits }
 
@@ -18,9 +19,12 @@ data Options {
   max_moves: Size = 24,             // the highest par to allow
   max_positions: Size = 1_000_000,  // how many positions to explore from each start
   seed: Int = 1,                    // another seed deals another deck
+  paper: Paper = :a4,               // the size of the pages
 }
 
-Options is cli.Cli { layout as "LAYOUT", out as "-o --out FOLDER" }
+Options is cli.Cli {
+  layout as "LAYOUT", out as "-o --out FOLDER", paper as "--paper"
+}
 
 // Why a run ended early.
 data Stop { exit_code: u8, message: Text }
@@ -51,13 +55,21 @@ fn deal(layout: Layout, options: Options) -> Deck {
   }
 }
 
+spec fn dealt(layout: Layout, options: Options) -> Deck? {
+  deal(layout, options) catch _ { none }
+}
+
+pub proof fn paper_never_changes_the_deck(layout: Layout, options: Options, paper: Paper) {
+  claim dealt(layout, Options { ..options, paper }) == dealt(layout, options)
+}
+
 fn card_name(number: Int) -> Text { "card-{number.zero_pad(2)}" }
 
-fn save(deck: Deck, folder: Path) {
+fn save(deck: Deck, paper: Paper, folder: Path) {
   io.make_folders(folder)
   _lock = io.lock("{folder}/")
   for index, puzzle in deck.puzzles {
-    card = Card(puzzle, index + 1)
+    card = Card(puzzle, index + 1, paper)
     name = card_name(index + 1)
 
     // If the run stopped between the two saves, an earlier deck's back would pass for this card's.
@@ -73,7 +85,7 @@ fn run(options: Options) {
 
   deck = deal(read_layout(options.layout), options)
   folder: Path = if options.out is some(out) { out.path() } else { "cards" }
-  save(deck, folder) catch e { fail Stop { exit_code: 3, message: "{e}" } }
+  save(deck, options.paper, folder) catch e { fail Stop { exit_code: 3, message: "{e}" } }
   for index, puzzle in deck.puzzles { Console.print("{card_name(index + 1)}: {puzzle.summary()}") }
   if deck.was_cut_short {
     Log.line("shunt: every par is exact, but a higher --max-positions may find harder puzzles")

@@ -175,6 +175,49 @@ test "the same seed gives the same deck, and another seed another" with scenario
   })
 }
 
+// The name and the SVG of each saved side, in the cards' order, with a front before its back.
+fn saved_sides(cards: Int) -> List<(Text, Text)> {
+  var sides = List<(Text, Text)>()
+  for number in 1..=cards {
+    for side in ["front", "back"] {
+      name = "card-{number.zero_pad(2)}-{side}.svg"
+      if read_file("cards/{name}") is some(svg) { sides.push((name, svg)) }
+    }
+  }
+
+  sides
+}
+
+test "on any layout, the paper changes the size of the pages, and nothing that's on them" (
+  seed: Int,
+  cars: Few,
+) with scenarios {
+  with_tool(() => {
+    write_file("layout", samples.random_layout_text(seed))
+    command = "layout --cars {cars} --cards 2 --seed {seed} --max-positions 200"
+    (usual, usual_sides) = (run_command(command), saved_sides(2))
+    expect run_command("{command} --paper a4") == usual and saved_sides(2) == usual_sides
+
+    result = run_command("{command} --paper letter")
+    expect (result.exit_code, result.stdout) == (usual.exit_code, usual.stdout)
+    for (name, svg) in usual_sides {
+      (before, some(after)) = svg.cut_text(`width="210mm" height="297mm"`) else panic("not A4")
+      expect read_file("cards/{name}") == before + `width="8.5in" height="11in"` + after
+
+      // With the same view, only this attribute could stretch the drawing or cut it off.
+      expect svg.contains(`viewBox="0 0 840 1188"`) and not svg.contains("preserveAspectRatio")
+    }
+  })
+}
+
+test "any other paper is a wrong option, and nothing is saved" with scenarios {
+  with_tool(() => {
+    result = run_command("wharf --paper{each(" legal", " A4", " Letter", " let", "=", "")}")
+    expect result.exit_code == 2 and result.stderr.contains("--paper") and result.stdout == ""
+    expect saved_sides(6) == []
+  })
+}
+
 test "exits with 3 if a card can't be saved" with scenarios {
   with_tool(() => {
     expect run_command("wharf --cars 2 --out bad").exit_code == 3
