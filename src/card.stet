@@ -41,6 +41,8 @@ fn Area.scale_for(self, plan: Plan) -> F64 {
   min(largest_scale, min(@width / plan.width, @height / plan.height))
 }
 
+fn Area.written_scale(self, plan: Plan) -> Text { @scale_for(plan).to_fixed(4) }
+
 fn Area.frame(self) -> Html {
   """
     <rect x="{number(@x)}" y="{number(@y)}" width="{number(@width)}" height="{number(@height)}" rx="8" fill="#fffdf7" stroke="#d8cdb4"/>
@@ -52,7 +54,7 @@ fn Card.picture(self, scene: Scene, area: Area) -> Html {
   scale = area.scale_for(@plan)
   x = area.x + (area.width - @plan.width * scale) / 2.0
   y = area.y + (area.height - @plan.height * scale) / 2.0
-  place = "translate({number(x)} {number(y)}) scale({scale.to_fixed(4)})"
+  place = "translate({number(x)} {number(y)}) scale({area.written_scale(@plan)})"
   "<g transform=\"{place}\">{picture.scene(scene)}</g>\n"
 }
 
@@ -84,13 +86,16 @@ fn Card.front_heading(self) -> Html {
     """
 }
 
+fn front_picture_area(panel_y: F64) -> Area {
+  Area { x: 46.0, y: panel_y + 36.0, width: 748.0, height: 310.0 }
+}
+
 fn Card.front_panel(self, name: Str, scene: Scene, y: F64) -> Html {
   panel = Area { x: 36.0, y, width: 768.0, height: 360.0 }
-  inside = Area { x: 46.0, y: y + 36.0, width: 748.0, height: 310.0 }
   """
     {panel.frame()}
     <text x="56" y="{number(y + 36.0)}" font-family="Georgia, serif" font-size="28" font-weight="bold" fill="#1f4d3a">{name}</text>
-    {@picture(scene, inside)}
+    {@picture(scene, front_picture_area(y))}
     """
 }
 
@@ -182,4 +187,18 @@ pub fn Card.back(self) -> Text {
       {pictures}
       """,
   )
+}
+
+// How long the cars of a picture in this area are on the paper, whose whole height the sheet takes.
+fn Card.car_mm(self, area: Area) -> F64 {
+  // The file's scale is rounded, which can take a car across the limit for a warning.
+  scale = area.written_scale(@plan).to_float() else panic("a scale is written as a number")
+  picture.car_length * scale * @paper.height_mm / 1188.0
+}
+
+// All the pictures on a side are the same size, so any one of them will do.
+pub fn Card.front_car_mm(self) -> F64 { @car_mm(front_picture_area(0.0)) }
+
+pub fn Card.back_car_mm(self) -> F64 {
+  @car_mm(move_panel(0, @puzzle.par(), @best_columns()).below_caption())
 }

@@ -10,6 +10,9 @@ import ./paper { Paper }
 import ./parking { CarCount }
 import ./survey { Limits }
 
+// A side whose cars are shorter than this is saved with a warning.
+const readable_car_mm = 3.0
+
 // Makes shunting puzzle cards for a model railway.
 data Options {
   layout: cli.File,                 // the file that describes the tracks
@@ -65,9 +68,11 @@ pub proof fn paper_never_changes_the_deck(layout: Layout, options: Options, pape
 
 fn card_name(number: Int) -> Text { "card-{number.zero_pad(2)}" }
 
-fn save(deck: Deck, paper: Paper, folder: Path) {
+// Returns the names of the files whose cars are too small to read easily.
+fn save(deck: Deck, paper: Paper, folder: Path) -> List<Text> {
   io.make_folders(folder)
   _lock = io.lock("{folder}/")
+  var too_small = List<Text>()
   for index, puzzle in deck.puzzles {
     card = Card(puzzle, index + 1, paper)
     name = card_name(index + 1)
@@ -76,16 +81,31 @@ fn save(deck: Deck, paper: Paper, folder: Path) {
     io.remove("{folder}/{name}-back.svg")
     io.save("{folder}/{name}-front.svg", card.front())
     io.save("{folder}/{name}-back.svg", card.back())
+    if card.front_car_mm() < readable_car_mm { too_small.push("{name}-front.svg") }
+    if card.back_car_mm() < readable_car_mm { too_small.push("{name}-back.svg") }
   }
+
+  too_small
 }
 
 fn run(options: Options) {
   // Printing to a closed pipe ends the program at once, so nothing is left to save by then.
   claim before io.save(_, _, _) { Console.print never called }
+  claim before io.save(_, _, _) { io.print_error never called }
 
   deck = deal(read_layout(options.layout), options)
   folder: Path = if options.out is some(out) { out.path() } else { "cards" }
-  save(deck, options.paper, folder) catch e { fail Stop { exit_code: 3, message: "{e}" } }
+  too_small = save(deck, options.paper, folder) catch e {
+    fail Stop { exit_code: 3, message: "{e}" }
+  }
+
+  // These come before the list, so that a closed pipe can't lose them.
+  for file in too_small {
+    io.print_error(
+      "shunt: {file} is too small to read easily: its cars are under {readable_car_mm} mm long"
+    )
+  }
+
   for index, puzzle in deck.puzzles { Console.print("{card_name(index + 1)}: {puzzle.summary()}") }
   if deck.was_cut_short {
     Log.line("shunt: every par is exact, but a higher --max-positions may find harder puzzles")

@@ -1,8 +1,10 @@
 // These tests run the real main on a simulated machine.
 import server/scenarios { CommandResult, check_concurrent, read_file, run_command, write_file }
 import ./audit { Solved }
+import ./layout { Room }
 import ./lettering
 import ./samples
+import ./sheet
 
 fn with_tool(scene: fn()) {
   files = [("wharf", samples.wharf_text.bytes), ("bad", "title Bad\nsiding A 0 west of P\n".bytes)]
@@ -215,6 +217,118 @@ test "any other paper is a wrong option, and nothing is saved" with scenarios {
     result = run_command("wharf --paper{each(" legal", " A4", " Letter", " let", "=", "")}")
     expect result.exit_code == 2 and result.stderr.contains("--paper") and result.stdout == ""
     expect saved_sides(6) == []
+  })
+}
+
+fn warning(file: Str) -> Text {
+  "shunt: {file} is too small to read easily: its cars are under 3 mm long\n"
+}
+
+// The warnings that the saved files call for, from measuring their cars.
+fn warnings_due(cards: Int) -> Text {
+  small = saved_sides(cards).filter(((_, svg)) => sheet.car_lengths(svg).any(mm => mm < 3.0))
+  small.map(((name, _)) => warning(name)).join("")
+}
+
+// Three tracks in line have this much room between them.
+type Length = Int where 3 <= it <= 60
+
+fn long_text(length: Length) -> Text {
+  """
+    siding Lead {(length + 2) / 3} west of A
+    track Main {(length + 1) / 3} from A to B
+    siding Goods {length / 3} east of B
+    siding Coal {length / 3} east of B
+    engine Lead
+    """
+}
+
+// Expects a run to list these cards, and to warn of just these sides, which are then measured.
+fn check_warned(layout_text: Str, options: Str, summaries: [Str], sides: [Str]) {
+  write_file("layout", layout_text)
+  stdout = List.filled_by(summaries.size, i => "card-0{i + 1}: {summaries[i]}\n").join("")
+  stderr = sides.map(side => warning("card-{side}.svg")).join("")
+  expect run_command("layout --cards {summaries.size} {options}")
+    == CommandResult { stdout, stderr }
+  expect saved_sides(summaries.size).size == 2 * summaries.size
+  expect warnings_due(summaries.size) == stderr
+}
+
+test "cards that can be read get no warning, on either paper" with scenarios {
+  with_tool(() => {
+    summary = "par 24, with 23 reversals"
+    check_warned(
+      samples.wharf_text,
+      "--cars 5 --paper {each("a4", "letter")}",
+      [summary, summary],
+      [],
+    )
+  })
+}
+
+test "more cars don't make a card too small" with scenarios {
+  with_tool(() => {
+    check_warned(samples.inglenook_text, "--cars 9 --max-moves 4", ["par 4, with 3 reversals"], [])
+  })
+}
+
+test "a high par gets a warning for each back" with scenarios {
+  with_tool(() => {
+    check_warned(
+      samples.mill_text,
+      "--cars 6 --max-moves 99 --paper letter",
+      ["par 76, with 65 reversals", "par 72, with 65 reversals"],
+      ["01-back", "02-back"],
+    )
+  })
+}
+
+test "a back can be too small on A4 too" with scenarios {
+  with_tool(() => {
+    check_warned(
+      samples.mill_text,
+      "--cars 6 --max-moves 44",
+      ["par 44, with 41 reversals"],
+      ["01-back"],
+    )
+  })
+}
+
+test "as a layout grows, its front is too small first, and sooner on Letter" with scenarios {
+  with_tool(() => {
+    summaries = ["par 4, with 3 reversals"]
+    (paper, longest_front, longest_back) = each(("a4", 52, 54), ("letter", 49, 50))
+    options = "--cars 1 --paper {paper}"
+    check_warned(long_text(longest_front), options, summaries, [])
+    check_warned(long_text(longest_front + 1), options, summaries, ["01-front"])
+    check_warned(long_text(longest_back), options, summaries, ["01-front"])
+    check_warned(long_text(longest_back + 1), options, summaries, ["01-front", "01-back"])
+    check_warned(long_text(60), options, summaries, ["01-front", "01-back"])
+  })
+}
+
+test "on any layout and paper, a side is warned of exactly when its saved cars are under 3 mm" (
+  seed: Int,
+  room: Room,
+  cars: Few,
+  paper: Paper,
+) with scenarios {
+  with_tool(() => {
+    // A generated layout is seldom long enough, until some of its tracks are given more room.
+    write_file("layout", samples.random_layout_text(seed).replace(" 4 ", " {room} "))
+    result = run_command("layout --cars {cars} --cards 2 --max-positions 200 --paper {paper.name}")
+    warnings = result.stderr.lines().filter(line => line.contains("too small"))
+    expect warnings.map(line => "{line}\n").join("") == warnings_due(2)
+  })
+}
+
+test "a run that can't save every card warns of none" with scenarios {
+  with_tool(() => {
+    write_file("layout", long_text(60))
+    write_file("cards/card-02-back.svg/in-the-way", "")
+    result = run_command("layout --cars 1 --cards 2")
+    expect result.exit_code == 3 and not result.stderr.contains("too small")
+    expect warnings_due(1) != ""
   })
 }
 

@@ -1,6 +1,7 @@
 // The sizes of paper that a card can be printed on.
 
-pub table Paper | width: Str | height: Str {
-  a4            | "210mm"    | "297mm"
-  letter        | "8.5in"    | "11in"
+// The width and the height are as an SVG file gives them.
+pub table Paper | width: Str | height: Str | height_mm: F64 {
+  a4            | "210mm"    | "297mm"     | 297.0
+  letter        | "8.5in"    | "11in"      | 279.4
 }

@@ -12,6 +12,9 @@ const car_colors: List<Text> = [
   "#f2705f", "#f7c948", "#6db7ec", "#8fd18a", "#cf9fe8", "#f9a8c8", "#5fd4c8", "#d9b48a",
 ]
 
+// The length of a car's body, not counting its outline.
+pub const car_length = 36.0
+
 pub fn number(value: F64) -> Text { value.to_fixed(2).without_trailing_zeros() }
 
 // The room that a character needs in the card's plain font, at a size of 1. The reader's font isn't
@@ -97,7 +100,7 @@ fn car(letter: Vehicle) -> Html {
   label = "{Char(letter)}"
   color = car_colors[Int(letter - 'A') % car_colors.size]
   """
-    <rect x="-18" y="-13" width="36" height="26" rx="4" fill="{color}" stroke="#2b2925" stroke-width="1.5"/><text y="7.5" font-size="21" font-weight="bold" text-anchor="middle" fill="#1d1d1b">{label}</text>
+    <rect x="{-car_length / 2.0}" y="-13" width="{car_length}" height="26" rx="4" fill="{color}" stroke="#2b2925" stroke-width="1.5"/><text y="7.5" font-size="21" font-weight="bold" text-anchor="middle" fill="#1d1d1b">{label}</text>
     """
 }
 

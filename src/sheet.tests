@@ -62,6 +62,29 @@ pub fn Element.cars(self) -> List<Element> {
   @all("g").filter(figure => figure.children[0].attributes.get("href") != "#engine")
 }
 
+fn millimeters(length: Str) -> F64 {
+  amount = length[..length.size - 2].to_float() else panic("{length} isn't a length")
+  match length.last_bytes(2) {
+    "mm" => amount
+    "in" => amount * 25.4
+    else => panic("{length} has no unit")
+  }
+}
+
+// How long each car in each picture is on paper, in millimeters, not counting its outline.
+pub fn car_lengths(svg: Str) -> List<F64> {
+  page = parse(svg)
+  [_, _, width, height] = page.numbers("viewBox") else panic("a view has a corner and a size")
+  unit = min(
+    millimeters(page.attributes["width"]) / width,
+    millimeters(page.attributes["height"]) / height,
+  )
+  page.all("g").flat_map(picture => {
+    scale = picture.numbers("transform")[2]
+    picture.cars().map(car => car.children[0].number("width") * scale * unit)
+  })
+}
+
 pub data Spot { x: F64, y: F64 }
 
 pub fn Spot.distance_to(self, other: Spot) -> F64 { (other.x - @x).hypot(other.y - @y) }

@@ -16,6 +16,7 @@ set -eu
 test "$(wc -l < listed)" -eq 99
 test "$(ls cards | wc -l)" -eq 198
 grep -q 'every par is exact' noted
+test "$(grep -c 'is too small to read easily' noted)" -eq 198
 
 # With billions of starts and no puzzle in any, it still gives up.
 code=0

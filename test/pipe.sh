@@ -12,3 +12,14 @@ code=0
 "$PROGRAM" layout.txt --cars 3 --cards 6 >&4 || code=$?
 test "$code" -eq 141
 test "$(ls cards | wc -l)" -eq 12
+
+# The warnings don't depend on anyone reading the list, nor the list on anyone reading the warnings.
+printf 'siding A 20 west of P\ntrack B 20 from P to Q\nsiding C 20 east of Q\nengine A\n' > long.txt
+
+code=0
+"$PROGRAM" long.txt --cars 1 --cards 2 >&4 2> warned || code=$?
+test "$code" -eq 141
+test "$(grep -c 'is too small to read easily' warned)" -eq 4
+
+"$PROGRAM" long.txt --cars 1 --cards 2 > listed 2>&4
+test "$(wc -l < listed)" -eq 2
