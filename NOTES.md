@@ -13,6 +13,9 @@ None.
 7. The paper never changes which puzzles are dealt, their pars or their solutions.
 8. A side is warned of exactly when its cars, as saved, are under 3 mm long, not counting their outline.
 9. A visitor can tell the cars apart by their letters, on a gray printout too. Each letter has a contrast of at least 4.5 to 1 with its car, as WCAG measures it.
+10. In a graded deck, par never falls from one card to the next, stays within the limits, and has the right grade.
+11. No two cards of a graded deck are the same puzzle, or twins.
+12. A score sheet always agrees with the saved cards that it lists.
 
 ## Other rules that a user would notice
 - A move is one run of the engine in one direction, so a trip into a siding and back is two.
@@ -24,15 +27,24 @@ None.
 - The warnings come once every card is saved, and before the list, so a closed pipe doesn't lose them.
 - At the start, the cars are lettered in order, track by track as the layout file lists them, and from west to east.
 - A goal gives the track and the order of every car. Where a row stands along its track doesn't count.
-- Puzzles come from up to 10 random starts, and the 40 farthest goals of each, or as many as there are cards. If those are too few, up to 1,000 other starts are tried, until there are enough. Most reversals wins, then highest par, then the goal that uses the fewest tracks. A start loses 2 reversals for each card that already has it.
+- Without `--graded`, puzzles come from up to 10 random starts, and the 40 farthest goals of each, or as many as there are cards. If those are too few, up to 1,000 other starts are tried, until there are enough. Most reversals wins, then highest par, then the goal that uses the fewest tracks. A start loses 2 reversals for each card that already has it.
 - No two cards in a deck have the same start and goal. If too few puzzles are found, nothing is saved.
 - The same layout, options and seed give the same cards.
 - If `--max-positions` ends a search, the cards are still made, with a note on standard error. If it leaves too few puzzles, the refusal names that limit.
-- Cards replace files of the same name, and nothing else in the folder is touched. So the later cards of an earlier, larger deck stay there.
-- A run that fails or is killed while it saves lists no cards, warns of none, and may leave a front with no back. A run waits while another is saving in the same folder.
+- Cards replace files of the same name. Before any does, the folder's score sheet is removed, whether or not the run is graded. Nothing else there is touched, so the later cards of an earlier, larger deck stay, and aren't on the new sheet. A refused run touches nothing.
+- A run that fails or is killed while it saves lists no cards, warns of none, and may leave a front with no back, or cards with no score sheet. A run waits while another is saving in the same folder.
 - In the pictures, a train always pushes on to the far end of the track that it stops on.
 - A layout is refused if a junction has tracks on only one side, which is most likely a misspelling, or if a track isn't joined to the rest.
 - The limits on tracks, room, cars and cards aren't from the spec. They keep a layout small, and are what a letter can name and two digits can number.
 - A layout with no title is called "Shunting Puzzle". A comment needs a line of its own.
 - A long title or track name is printed smaller, to fit its place.
 - Car colors repeat after eight cars.
+
+With `--graded`:
+- The same starts are tried, but every goal counts whose par is from `--min-moves` to `--max-moves`. Twins count once toward having enough.
+- If L and H are the lowest and highest pars found, card k of n aims at L + (H − L) × (k − 1) / (n − 1), unrounded. In that order, each takes a remaining puzzle whose par is nearest its aim, the lower par on a tie. Within that par, most reversals wins, then the start that the deck has used least. The cards are then numbered by rising par, and then by rising reversals.
+- A start offers a random sample of its goals at each par: 40 that aren't twins, or as many as there are cards. So a par is never passed over while it has a puzzle left.
+- Tracks are alike if they have the same room and the same junctions on the same sides, and neither is the engine's. Two puzzles are twins if one's start and goal become the other's when like tracks trade places and the cars are relettered. Taking a puzzle rules out its twins.
+- Par up to 8 is Easy, 9 to 16 is Medium, and above that is Hard. The list and both sides of a card show that word. It stands out on the front, in gray too, and no picture shrinks for it.
+- `card-scores.svg` is one page of the chosen paper, with the layout's title and a row for each card: its number, grade and par, and blanks for the best score and a name. It gives away no moves, its type is at least 3 mm in size, and it's never listed or warned of.
+- `--min-moves` is a wrong option without `--graded`, below 1 or above `--max-moves`, and so is `--cards 1` with `--graded`. If `--min-moves` was given, a refusal for too few puzzles names it.
