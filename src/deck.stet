@@ -13,7 +13,7 @@ pub type CardCount = Int where 1 <= it <= 99
 
 // How widely to look. More of these would find slightly harder puzzles, more slowly.
 const starts_to_try = 10
-const goals_per_start = 40
+pub const goals_per_start = 40
 
 // If those starts have too few puzzles, this many others are tried in turn. A large layout has
 // billions, so there has to be an end.
@@ -23,7 +23,7 @@ const spare_starts = 1000
 const repeat_penalty = 2
 
 pub data Request { cars: CarCount, cards: CardCount, seed: Int, limits: Limits }
-pub data Deck { puzzles: List<Puzzle>, was_cut_short: Bool }
+pub data Deck { puzzles: List<Puzzle>, was_cut_short: Bool, is_graded: Bool = false }
 pub type Shortfall = no_room | too_few_puzzles(found: Int) | cut_short(found: Int)
 
 pub spec fn is_as_requested(layout: Layout, request: Request, puzzle: Puzzle) -> Bool {
@@ -51,7 +51,7 @@ fn is_engine_alone_at_home(layout: Layout, yard: Yard) -> Bool {
 }
 
 // Returns each yard that could be a goal, with its distance, farthest first.
-fn farthest_goals(survey: Survey, edit rng: random.Rng) -> List<(Yard, Int)> {
+pub fn farthest_goals(survey: Survey, edit rng: random.Rng) -> List<(Yard, Int)> {
   claim every goal in result { is_goal(survey, goal.0) }
   claim result.all_distinct(goal => goal.0)
 
@@ -115,6 +115,20 @@ fn choose(take candidates: List<Puzzle>, cards: CardCount) -> List<Puzzle> {
   puzzles
 }
 
+// Returns the starts to try, in order, and the position of the first that's only a spare.
+pub fn starts_for(layout: Layout, cars: CarCount, edit rng: random.Rng) -> (List<Yard>, Size) {
+  proved require cars <= layout.parking_room()
+  claim every start in result.0 { parking.is_start(layout, cars, start) }
+  claim every j in 0..result.0.size {
+    every i in 0..j { result.0[i] != result.0[j] }
+  }
+
+  var starts = parking.random_starts(layout, cars, starts_to_try, edit rng)
+  first_spare = starts.size
+  for start in parking.first_starts(layout, cars, spare_starts) { starts.push_unique(start) }
+  (starts, first_spare)
+}
+
 pub fn Deck.deal(layout: Layout, request: Request) -> Deck {
   claim (fails :no_room) == (request.cars > layout.parking_room())
   claim if succeeds {
@@ -128,12 +142,7 @@ pub fn Deck.deal(layout: Layout, request: Request) -> Deck {
   if request.cars > layout.parking_room() { fail Shortfall.no_room }
 
   var rng = random.new(request.seed), candidates = List<Puzzle>(), was_cut_short = false
-  var starts = parking.random_starts(layout, request.cars, starts_to_try, edit rng)
-  first_spare = starts.size
-  for start in parking.first_starts(layout, request.cars, spare_starts) {
-    starts.push_unique(start)
-  }
-
+  (starts, first_spare) = starts_for(layout, request.cars, edit rng)
   for at, start in starts {
     invariant all_differ(candidates)
     invariant every puzzle in candidates { is_as_requested(layout, request, puzzle) }

@@ -1,7 +1,7 @@
 // Why a deck is what was asked for.
 part of deck
 
-spec fn is_goal(survey: Survey, yard: Yard) -> Bool {
+pub spec fn is_goal(survey: Survey, yard: Yard) -> Bool {
   survey.distances.get(yard) is some(distance) and distance > 0 and is_at_rest(survey.layout, yard)
 }
 

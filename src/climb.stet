@@ -1,0 +1,89 @@
+// Picks the puzzles for a graded deck, which climbs from easy to hard.
+import random
+import ./deck { CardCount, Deck, Request, Shortfall }
+import ./layout { Layout }
+import ./puzzle { Puzzle }
+import ./survey { Survey }
+import ./twins { Shape }
+import ./yard { Yard }
+
+data Candidate { puzzle: Puzzle, shape: Shape }
+
+// Returns up to `most` puzzles at each par from `min_moves` up. Twins don't count toward `most`, or
+// they could crowd out the only other puzzles that a par has.
+fn sample(survey: Survey, min_moves: Int, most: Size, edit rng: random.Rng) -> List<Candidate> {
+  var found = List<Candidate>(), shapes_by_par = Map<Int, Set<Shape>>()
+  for (goal, par) in deck.farthest_goals(survey, edit rng) {
+    edit shapes = shapes_by_par.get_or_insert(par, Set())
+    if par < min_moves or shapes.size == most { continue }
+
+    shape = Shape(survey.layout, survey.start, goal)
+    if shapes.add(shape) {
+      found.push(Candidate { puzzle: Puzzle.new(survey, goal), shape })
+    }
+  }
+
+  found
+}
+
+// The pars that a deck's cards aim at are evenly spaced, over this many steps.
+data Slope { lowest: Int, highest: Int, steps: Int }
+
+// How far `par` is from the aim after `step` steps. It's multiplied by `steps`, to keep it exact.
+fn Slope.miss(self, step: Int, par: Int) -> Int {
+  ((par - @lowest) * @steps - (@highest - @lowest) * step).abs()
+}
+
+// Returns the position of the puzzle for the card that follows those that were chosen.
+fn find_next(candidates: [Candidate], slope: Slope, chosen: [Candidate]) -> Size? {
+  pars = candidates.map(candidate => candidate.puzzle.par())
+  nearest = try pars.min_by(par => (slope.miss(chosen.size, par), par))
+
+  var uses = Map<Yard, Int>()
+  for card in chosen { uses.increment(card.puzzle.start()) }
+  List.filled_by(pars.size, at => at).filter(at => pars[at] == nearest).max_by(at => {
+    puzzle = candidates[at].puzzle
+    (puzzle.reversals(), -(uses.get(puzzle.yards[0]) else 0))
+  })
+}
+
+// Takes a puzzle for each card in turn, and then puts them in order.
+fn choose(take candidates: List<Candidate>, cards: CardCount) -> List<Puzzle> {
+  pars = candidates.map(candidate => candidate.puzzle.par())
+  (some(lowest), some(highest)) = (pars.min(), pars.max()) else fail Shortfall.too_few_puzzles(0)
+  slope = Slope { lowest, highest, steps: cards - 1 }
+
+  var chosen = List<Candidate>()
+  while chosen.size < cards {
+    at = find_next(candidates, slope, chosen) else fail Shortfall.too_few_puzzles(chosen.size)
+    next = candidates[at]
+    candidates.retain(other => other.shape != next.shape)
+    chosen.push(next)
+  }
+
+  chosen.sort_by(card => (card.puzzle.par(), card.puzzle.reversals()))
+  chosen.map(card => card.puzzle)
+}
+
+pub fn deal(layout: Layout, request: Request, min_moves: Int) -> Deck {
+  if request.cars > layout.parking_room() { fail Shortfall.no_room }
+
+  // With a sample for every card, a par can't seem to run out while it still has puzzles.
+  most = max(deck.goals_per_start, request.cards)
+  var rng = random.new(request.seed), was_cut_short = false
+  var candidates = List<Candidate>(), shapes = Set<Shape>()
+  (starts, first_spare) = deck.starts_for(layout, request.cars, edit rng)
+  for at, start in starts {
+    if at >= first_spare and shapes.size >= request.cards { break }
+
+    survey = Survey.explore(layout, start, request.limits)
+    found = sample(survey, min_moves, most, edit rng)
+    for candidate in found { shapes.add(candidate.shape) }
+    candidates.append(found)
+    was_cut_short = was_cut_short or survey.was_cut_short
+  }
+
+  if was_cut_short and shapes.size < request.cards { fail Shortfall.cut_short(shapes.size) }
+
+  Deck { puzzles: choose(candidates, request.cards), was_cut_short, is_graded: true }
+}
