@@ -3,7 +3,9 @@ import cli
 import io
 import system
 import ./card { Card }
-import ./deck { CardCount, Deck, Request }
+import ./climb
+import ./deck { CardCount, Deck, Request, Shortfall }
+import ./grade
 import ./layout { Layout }
 import ./layout_file
 import ./paper { Paper }
@@ -13,17 +15,24 @@ import ./survey { Limits }
 // A side whose cars are shorter than this is saved with a warning.
 const readable_car_mm = 3.0
 
+type Par = Int where it >= 1
+
 // Makes shunting puzzle cards for a model railway.
 data Options {
   layout: cli.File,                 // the file that describes the tracks
   out: cli.File?,                   // the folder to save the cards in (cards by default)
   cars: CarCount = 5,               // how many cars to shunt
   cards: CardCount = 6,             // how many cards to make
+  graded: Bool,                     // deal a deck that climbs from easy to hard
+  min_moves: Par?,                  // the lowest par to allow in a graded deck (1 by default)
   max_moves: Size = 24,             // the highest par to allow
   max_positions: Size = 1_000_000,  // how many positions to explore from each start
   seed: Int = 1,                    // another seed deals another deck
   paper: Paper = :a4,               // the size of the pages
 }
+  where graded or min_moves is none, "--min-moves needs --graded",
+    if min_moves is some(lowest) { lowest <= max_moves }, "--min-moves is above --max-moves",
+    not graded or cards >= 2, "--cards has to be at least 2 with --graded"
 
 Options is cli.Cli {
   layout as "LAYOUT", out as "-o --out FOLDER", paper as "--paper"
@@ -40,18 +49,31 @@ fn read_layout(file: cli.File) -> Layout {
   }
 }
 
+fn explain(shortfall: Shortfall, layout: Layout) -> Text {
+  match shortfall {
+    :no_room =>
+      "--cars is too high: away from the engine's track, there's room for {layout.parking_room()}"
+    :cut_short(found) =>
+      "--max-positions ended the search, which had found {found.with_noun("puzzle", "puzzles")}"
+    :too_few_puzzles(0) => "found no puzzle: try other --cars, more room, or higher limits"
+    :too_few_puzzles(found) =>
+      "--cards is too high: found only {found.with_noun("puzzle", "puzzles")}"
+  }
+}
+
 fn deal(layout: Layout, options: Options) -> Deck {
   limits = Limits { max_moves: options.max_moves, max_yards: options.max_positions }
   request = Request { cars: options.cars, cards: options.cards, seed: options.seed, limits }
-  Deck.deal(layout, request) catch shortfall {
-    message = match shortfall {
-      :no_room =>
-        "--cars is too high: away from the engine's track, there's room for {layout.parking_room()}"
-      :cut_short(found) =>
-        "--max-positions ended the search, which had found {found.with_noun("puzzle", "puzzles")}"
-      :too_few_puzzles(0) => "found no puzzle: try other --cars, more room, or higher limits"
-      :too_few_puzzles(found) =>
-        "--cards is too high: found only {found.with_noun("puzzle", "puzzles")}"
+  {
+    if options.graded {
+      climb.deal(layout, request, options.min_moves else 1)
+    } else {
+      Deck.deal(layout, request)
+    }
+  } catch shortfall {
+    var message = explain(shortfall, layout)
+    if options.min_moves is some(lowest) and shortfall is not :no_room {
+      message.add(" (--min-moves leaves out any par below {lowest})")
     }
 
     fail Stop { exit_code: 1, message }
@@ -106,7 +128,10 @@ fn run(options: Options) {
     )
   }
 
-  for index, puzzle in deck.puzzles { Console.print("{card_name(index + 1)}: {puzzle.summary()}") }
+  for index, puzzle in deck.puzzles {
+    Console.print("{card_name(index + 1)}: {grade.summary(puzzle, deck.is_graded)}")
+  }
+
   if deck.was_cut_short {
     Log.line("shunt: every par is exact, but a higher --max-positions may find harder puzzles")
   }

@@ -372,3 +372,117 @@ test "exits with 2 for a wrong layout or option" with scenarios {
     }
   })
 }
+
+const trio_text: Str = """
+  siding Lead 2 west of Gate
+  siding Coal 1 east of Gate
+  siding Oil 1 east of Gate
+  siding Milk 1 east of Gate
+  engine Lead
+  """
+
+fn check_listed(layout_text: Str, options: Str, summaries: [Str]) {
+  write_file("layout", layout_text)
+  stdout = List.filled_by(summaries.size, i => "card-0{i + 1}: {summaries[i]}\n").join("")
+  expect run_command("layout {options}") == CommandResult { stdout }
+}
+
+test "a graded deck climbs from easy to hard" with scenarios {
+  with_tool(() => {
+    check_listed(samples.wharf_text, "--graded", [
+      "Easy, par 4, with 3 reversals",
+      "Easy, par 8, with 7 reversals",
+      "Medium, par 12, with 11 reversals",
+      "Medium, par 16, with 15 reversals",
+      "Hard, par 20, with 19 reversals",
+      "Hard, par 24, with 23 reversals",
+    ])
+
+    check_listed(samples.wharf_text, "--cards 2", List.filled(2, "par 24, with 23 reversals"))
+  })
+}
+
+test "a graded deck keeps within the limits on moves" with scenarios {
+  with_tool(() => {
+    check_listed(
+      samples.wharf_text,
+      "--graded --cards 3 --min-moves 9 --max-moves 17 --paper letter",
+      [
+        "Medium, par 10, with 9 reversals",
+        "Medium, par 12, with 11 reversals",
+        "Medium, par 16, with 15 reversals",
+      ],
+    )
+
+    check_listed(
+      samples.wharf_text,
+      "--graded --cards 2 --min-moves 8 --max-moves 8",
+      List.filled(2, "Easy, par 8, with 7 reversals"),
+    )
+  })
+}
+
+test "a graded card takes the nearest par that's left" with scenarios {
+  with_tool(() => {
+    check_listed(samples.mill_text, "--graded --cars 1", [
+      "Easy, par 3, with 1 reversal",
+      "Easy, par 4, with 3 reversals",
+      "Easy, par 6, with 5 reversals",
+      "Easy, par 6, with 5 reversals",
+      "Medium, par 9, with 7 reversals",
+      "Medium, par 10, with 9 reversals",
+    ])
+
+    check_listed(samples.wharf_text, "--graded --cars 3 --cards 4 --min-moves 14", [
+      "Medium, par 14, with 13 reversals",
+      "Medium, par 14, with 13 reversals",
+      "Medium, par 14, with 13 reversals",
+      "Medium, par 16, with 15 reversals",
+    ])
+  })
+}
+
+test "too few graded puzzles is exit 1, which names --min-moves if it was given" with scenarios {
+  with_tool(() => {
+    write_file("trio", trio_text)
+    too_few = "--cards is too high: found only 3 puzzles"
+    expect run_command("trio --graded --cars 2 --cards 4") == refusal(1, too_few)
+    expect run_command("trio --graded --cars 2 --cards 4 --min-moves 1")
+      == refusal(1, "{too_few} (--min-moves leaves out any par below 1)")
+
+    no_puzzle = "found no puzzle: try other --cars, more room, or higher limits"
+    expect run_command("wharf --graded --max-moves 0") == refusal(1, no_puzzle)
+    expect run_command("wharf --graded --cars 2 --min-moves 11")
+      == refusal(1, "{no_puzzle} (--min-moves leaves out any par below 11)")
+
+    cut_short = "--max-positions ended the search, which had found 0 puzzles"
+    expect run_command("wharf --graded --max-positions 20 --min-moves 9")
+      == refusal(1, "{cut_short} (--min-moves leaves out any par below 9)")
+    expect run_command("wharf --graded --cars 8 --min-moves 9") == run_command("wharf --cars 8")
+    expect saved_sides(6) == []
+  })
+}
+
+test "a graded deck says when the search was cut short" with scenarios {
+  with_tool(() => {
+    result = run_command("wharf --graded --max-positions 100")
+    expect result.exit_code == 0 and result.stderr.contains("higher --max-positions")
+  })
+}
+
+test "a wrong option for a graded deck is named, and nothing is saved" with scenarios {
+  with_tool(() => {
+    (options, name) = each(
+      ("--min-moves 8", "--min-moves"),
+      ("--min-moves 1", "--min-moves"),
+      ("--graded --min-moves 0", "--min-moves"),
+      ("--graded --min-moves -3", "--min-moves"),
+      ("--graded --min-moves 25", "--min-moves"),
+      ("--graded --min-moves 9 --max-moves 8", "--min-moves"),
+      ("--graded --cards 1", "--cards"),
+    )
+    result = run_command("wharf {options}")
+    expect result.exit_code == 2 and result.stderr.lines()[0].contains(name) and result.stdout == ""
+    expect saved_sides(6) == []
+  })
+}
