@@ -21,6 +21,16 @@ pub fn Solved.summary(self) -> Text {
   "par {@par()}, with {@reversals().with_noun("reversal", "reversals")}"
 }
 
+pub fn Solved.grade(self) -> Text {
+  match @par() {
+    0..=8 => "Easy"
+    9..=16 => "Medium"
+    else => "Hard"
+  }
+}
+
+pub fn Solved.graded_summary(self) -> Text { "{@grade()}, {@summary()}" }
+
 fn spaced(cars: Str) -> Text { cars.char_list().map(car => "{car}").join(" ") }
 
 fn caption_for(railway: Railway, run: Run) -> Text {
@@ -94,19 +104,36 @@ fn follow(back: Sheet, start: Position, start_picture: Panel) -> List<Run> {
   runs
 }
 
-fn check_words(front: Sheet, back: Sheet, title: Str, number: Int, solved: Solved) {
+fn check_words(
+  front: Sheet,
+  back: Sheet,
+  title: Str,
+  number: Int,
+  is_graded: Bool,
+  solved: Solved,
+) {
   cars = (solved.start.rows.sum(row => row.size) - 1).with_noun("car", "cars")
   moves = solved.par().with_noun("move", "moves")
   challenge = "Challenge {number} · {cars} · Can you reach the goal in {moves}?"
-  expect front.words[..4] == ["PAR", "{title}", "{solved.par()}", challenge]
-  expect front.words[4..].join(" ") == visitor.rules.join(" ")
+  var heading: List<Text> = ["PAR", "{title}", "{solved.par()}", challenge]
+  if is_graded { heading.insert(1, solved.grade()) }
+  expect front.words[..heading.size] == heading
+  expect front.words[heading.size..].join(" ") == visitor.rules.join(" ")
+
+  summary = if is_graded { solved.graded_summary() } else { solved.summary() }
   expect back.words
-    == [solved.summary(), "{title}: solution {number}", "Orange shows the way the engine came"]
+    == [summary, "{title}: solution {number}", "Orange shows the way the engine came"]
 }
 
 // Expects that the back solves the front, that no visitor can do better, and that both sides say
 // so.
-pub fn check_card(front_svg: Str, back_svg: Str, title: Str, number: Int) -> Solved {
+pub fn check_card(
+  front_svg: Str,
+  back_svg: Str,
+  title: Str,
+  number: Int,
+  is_graded: Bool = false,
+) -> Solved {
   (front, back) = (Sheet.read(front_svg), Sheet.read(back_svg))
   expect front.railway == back.railway and front.rails == back.rails
   expect front.panels.map(panel => panel.words.join(" ")) == ["Start", "Goal"]
@@ -119,6 +146,6 @@ pub fn check_card(front_svg: Str, back_svg: Str, title: Str, number: Int) -> Sol
   solved = Solved { railway: front.railway, start, goal, runs }
   best = front.railway.best_scores(start, solved.par())
   expect best[goal.rows] == (solved.par(), solved.reversals())
-  check_words(front, back, title, number, solved)
+  check_words(front, back, title, number, is_graded, solved)
   solved
 }

@@ -1,6 +1,7 @@
 // Draws the two sides of a card, each as an SVG file for one sheet of paper.
 import markup
 import ./caption
+import ./grade { Grade }
 import ./paper { Paper }
 import ./picture { fitted_size, number }
 import ./plan { Plan }
@@ -27,11 +28,18 @@ const rules: List<(Text, Text)> = [
   ("To win", "Match the goal's order on every track, engine included."),
 ]
 
-pub type Card { puzzle: Puzzle, number: Int, paper: Paper, plan: Plan, scenes: List<Scene> }
+pub type Card {
+  puzzle: Puzzle,
+  number: Int,
+  paper: Paper,
+  is_graded: Bool,
+  plan: Plan,
+  scenes: List<Scene>,
+}
 
-pub fn Card.new(puzzle: Puzzle, card_number: Int, paper: Paper) -> Card {
+pub fn Card.new(puzzle: Puzzle, card_number: Int, paper: Paper, is_graded: Bool = false) -> Card {
   plan = Plan(puzzle.layout)
-  Card { puzzle, number: card_number, paper, plan, scenes: scene.stage(plan, puzzle) }
+  Card { puzzle, number: card_number, paper, is_graded, plan, scenes: scene.stage(plan, puzzle) }
 }
 
 // A part of the sheet, which is 840 by 1188.
@@ -73,12 +81,21 @@ fn Card.sheet(self, side: Str, content: Html) -> Text {
   svg.xml()
 }
 
+fn badge(grade: Grade) -> Html {
+  """
+    <rect x="524" y="54" width="150" height="54" rx="12" fill="{grade.color}"/>
+    <text x="599" y="92" font-size="32" font-weight="bold" text-anchor="middle" fill="#1d1d1b">{grade.word}</text>
+    """
+}
+
 fn Card.front_heading(self) -> Html {
   title = @puzzle.layout.title
+  title_width = if @is_graded { 454.0 } else { 600.0 }
+  grade_badge: Html = if @is_graded { badge(Grade.of(@puzzle.par())) } else { "" }
   cars = @puzzle.start().rows.sum(row => row.size) - 1
   """
     <rect x="36" y="36" width="768" height="124" rx="10" fill="#1f4d3a"/>
-    <text x="60" y="98" font-family="Georgia, serif" font-size="{fitted_size(title, 46.0, 600.0 / title_stretch)}" font-weight="bold" fill="#fdf6e0">{title}</text>
+    <text x="60" y="98" font-family="Georgia, serif" font-size="{fitted_size(title, 46.0, title_width / title_stretch)}" font-weight="bold" fill="#fdf6e0">{title}</text>{grade_badge}
     <text x="60" y="136" font-size="20" fill="#f1cc62">Challenge {@number} · {cars.with_noun("car", "cars")} · Can you reach the goal in {@puzzle.par().with_noun("move", "moves")}?</text>
     <circle cx="736" cy="98" r="50" fill="#a5281b" stroke="#f1cc62" stroke-width="4"/>
     <text x="736" y="80" font-size="17" font-weight="bold" text-anchor="middle" fill="#fdf6e0">PAR</text>
@@ -177,12 +194,13 @@ pub fn Card.back(self) -> Text {
   columns = @best_columns()
   pictures = List.filled_by(par, i => @move_picture(i, move_panel(i, par, columns)))
   title = "{@puzzle.layout.title}: solution {@number}"
+  title_width = if @is_graded { 420.0 } else { 490.0 }
   @sheet(
     "back",
     """
       <rect x="36" y="36" width="768" height="58" rx="10" fill="#1f4d3a"/>
-      <text x="56" y="74" font-family="Georgia, serif" font-size="{fitted_size(title, 26.0, 490.0 / title_stretch)}" font-weight="bold" fill="#fdf6e0">{title}</text>
-      <text x="786" y="61" font-size="17" font-weight="bold" text-anchor="end" fill="#f1cc62">{@puzzle.summary()}</text>
+      <text x="56" y="74" font-family="Georgia, serif" font-size="{fitted_size(title, 26.0, title_width / title_stretch)}" font-weight="bold" fill="#fdf6e0">{title}</text>
+      <text x="786" y="61" font-size="17" font-weight="bold" text-anchor="end" fill="#f1cc62">{grade.summary(@puzzle, @is_graded)}</text>
       <text x="786" y="82" font-size="13" text-anchor="end" fill="#fdf6e0">Orange shows the way the engine came</text>
       {pictures}
       """,

@@ -92,11 +92,11 @@ test "the back has a picture of every move, and ends at the goal" {
 }
 
 fn audited(card: Card) -> Solved {
-  check_card(card.front(), card.back(), card.puzzle.layout.title, card.number)
+  check_card(card.front(), card.back(), card.puzzle.layout.title, card.number, card.is_graded)
 }
 
 test "on any layout, the back solves the front at par" (seed: Int, cars: Cars) {
-  _ = audited(random_card(random_layout(seed), seed, cars))
+  _ = audited(Card { ..random_card(random_layout(seed), seed, cars), is_graded: each(false, true) })
 }
 
 test "the back shows the engine running round its car" {
@@ -171,8 +171,34 @@ test "on any layout, with any names, all the words stay apart and in their place
   layout.title = "{random_word(edit rng)} {random_word(edit rng)}"
   for id in 0..layout.tracks.size { layout.tracks[id].name = random_word(edit rng) }
 
-  card = random_card(layout, seed, cars)
+  card = Card { ..random_card(layout, seed, cars), is_graded: each(false, true) }
   expect collisions(card.front()) + collisions(card.back()) == []
+}
+
+// A graded card for a goal that's `par` moves away.
+fn graded_card(layout: Layout, par: Size) -> Card {
+  survey =
+    Survey.explore(layout, yard("*|AB|CD|E||F"), Limits { max_moves: par, max_yards: 100_000 })
+  goal = survey.distances.keys().last_where(goal => goal.came_from is none) else panic("no goal")
+  Card(Puzzle.new(survey, goal), 99, :a4, is_graded: true)
+}
+
+test "both sides show the grade, and on the front it's large and stands out in gray" {
+  (par, word) = each((8, "Easy"), (9, "Medium"), (16, "Medium"), (17, "Hard"))
+  title = each("Miller's Loop", "WWWWWWWWWWWWWWWWWWWWWWWW")
+  card = graded_card(Layout { ..mill(), title }, Size(par))
+  expect audited(card).par() == par and card.back().contains(">{word}, par {par}, with ")
+  expect collisions(card.front()) + collisions(card.back()) == []
+
+  (size, contrast) = lettering.size_and_contrast(card.front(), word)
+  expect size >= 30.0 and contrast >= 7.0
+}
+
+test "on any layout, a grade leaves the pictures as they were" (seed: Int, cars: Cars) {
+  plain = random_card(random_layout(seed), seed, cars)
+  graded = Card { ..plain, is_graded: true }
+  expect sheet.parse(graded.front()).all("g") == sheet.parse(plain.front()).all("g")
+  expect sheet.parse(graded.back()).all("g") == sheet.parse(plain.back()).all("g")
 }
 
 type Count = Int where 1 <= it <= 300

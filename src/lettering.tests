@@ -139,6 +139,18 @@ test "contrast is measured as WCAG does" {
     == ["21.00", "4.54", "4.48", "4.00", "8.59", "1.00"]
 }
 
+// The size of a text that's just `word`, and its contrast with the last shape that's drawn under
+// it.
+pub fn size_and_contrast(svg: Str, word: Str) -> (F64, F64) {
+  page = sheet.parse(svg)
+  at = page.children.find_where(child => child.text == word) else panic("{word} is missing")
+  text = page.children[at]
+  under = page.children[..at].last_where(
+    shape => shape.name == "rect" and Bounds.of_shape(shape).holds(Bounds.of_text(text))
+  ) else panic("there's nothing under {word}")
+  (text.number("font-size"), contrast(text.attributes["fill"], under.attributes["fill"]))
+}
+
 // The letter of each car in each picture, and its contrast with the body that it's drawn over.
 pub fn car_contrasts(svg: Str) -> List<(Text, F64)> {
   sheet.parse(svg).all("g").flat_map(picture => picture.cars()).map(car => {

@@ -96,7 +96,7 @@ fn save(deck: Deck, paper: Paper, folder: Path) -> List<Text> {
   _lock = io.lock("{folder}/")
   var too_small = List<Text>()
   for index, puzzle in deck.puzzles {
-    card = Card(puzzle, index + 1, paper)
+    card = Card(puzzle, index + 1, paper, deck.is_graded)
     name = card_name(index + 1)
 
     // If the run stopped between the two saves, an earlier deck's back would pass for this card's.

@@ -5,6 +5,7 @@ import ./layout { Room }
 import ./lettering
 import ./samples
 import ./sheet
+import ./trades
 
 fn with_tool(scene: fn()) {
   files = [("wharf", samples.wharf_text.bytes), ("bad", "title Bad\nsiding A 0 west of P\n".bytes)]
@@ -29,10 +30,10 @@ test "saves the cards, and lists them" with scenarios {
   })
 }
 
-fn saved_card(title: Str, number: Int) -> Solved {
+fn saved_card(title: Str, number: Int, is_graded: Bool = false) -> Solved {
   front = read_file("cards/card-{number.zero_pad(2)}-front.svg") else panic("no front")
   back = read_file("cards/card-{number.zero_pad(2)}-back.svg") else panic("no back")
-  audit.check_card(front, back, title, number)
+  audit.check_card(front, back, title, number, is_graded)
 }
 
 // Audits the saved cards, and expects that they're the deck that was asked for and was listed.
@@ -439,6 +440,52 @@ test "a graded card takes the nearest par that's left" with scenarios {
       "Medium, par 14, with 13 reversals",
       "Medium, par 16, with 15 reversals",
     ])
+  })
+}
+
+// Audits the saved cards, and expects that they're those that were listed, climb, and have no
+// twins.
+fn check_graded_deck(layout: Layout, count: Int, listed: Str) -> List<Solved> {
+  cards = List.filled_by(count, i => saved_card(layout.title, i + 1, is_graded: true))
+  lines = List.filled_by(count, i => "card-{(i + 1).zero_pad(2)}: {cards[i].graded_summary()}\n")
+  expect listed == lines.join("")
+  expect cards.map(card => (card.par(), card.reversals())).is_sorted()
+
+  all = trades.all(layout)
+  families = cards.map(card => trades.first_twin((card.start.rows, card.goal.rows), all))
+  expect Set.of(families).size == count
+  cards
+}
+
+test "on any layout, a graded deck is as it was asked for, or nothing is saved" (
+  seed: Int,
+  cars: Few,
+  more_cards: Few,
+  min_moves: Few,
+  more_moves: MaxMoves,
+  max_yards: MaxYards,
+  paper: Paper,
+) with scenarios {
+  with_tool(() => {
+    write_file("layout", samples.random_layout_text(seed))
+    (count, max_moves) = (1 + more_cards, min_moves + more_moves)
+    options = "--cars {cars} --cards {count} --seed {seed} --paper {paper.name}"
+    limits = "--min-moves {min_moves} --max-moves {max_moves} --max-positions {max_yards}"
+    result = run_command("layout --graded {options} {limits}")
+    if result.exit_code == 0 {
+      cards = check_graded_deck(samples.random_layout(seed), count, result.stdout)
+      expect cards.all(card => min_moves <= card.par() <= max_moves)
+    } else {
+      expect result.exit_code == 1 and saved_sides(count) == []
+    }
+  })
+}
+
+test "a graded deck's sides are warned of as any others are" with scenarios {
+  with_tool(() => {
+    write_file("layout", samples.mill_text)
+    result = run_command("layout --graded --cars 6 --cards 2 --max-moves 44")
+    expect result.stderr == warning("card-02-back.svg") and result.stderr == warnings_due(2)
   })
 }
 
