@@ -2,6 +2,7 @@
 import markup
 import ./caption
 import ./grade { Grade }
+import ./page { title_stretch }
 import ./paper { Paper }
 import ./picture { fitted_size, number }
 import ./plan { Plan }
@@ -10,9 +11,6 @@ import ./scene { Scene }
 
 // A short puzzle on a small layout would look like a toy if it filled the sheet.
 const largest_scale = 1.7
-
-// How much wider a title's bold serif may be than the plain font.
-const title_stretch = 1.22
 
 // Par only holds if these words allow no more than rulebook.stet does. visitor.tests plays by them.
 const rules: List<(Text, Text)> = [
@@ -66,19 +64,12 @@ fn Card.picture(self, scene: Scene, area: Area) -> Html {
   "<g transform=\"{place}\">{picture.scene(scene)}</g>\n"
 }
 
-// The drawing has A4's shape on any paper. SVG scales it evenly to fit the page, and centers it.
 fn Card.sheet(self, side: Str, content: Html) -> Text {
-  svg: Html = """
-    <svg xmlns="http://www.w3.org/2000/svg" width="{@paper.width}" height="{@paper.height}" viewBox="0 0 840 1188" font-family="Helvetica, Arial, sans-serif" fill="#2b2925">
+  head: Html = """
     <title>{@puzzle.layout.title}, card {@number}, {side}</title>
     <defs>{picture.tracks(@puzzle.layout, @plan)}</defs>
-    <rect width="840" height="1188" fill="#fff"/>
-    <rect x="18" y="18" width="804" height="1152" rx="16" fill="#f8f2e2" stroke="#1f4d3a" stroke-width="3"/>
-    {content}
-    </svg>
-
     """
-  svg.xml()
+  page.svg(@paper, head, content)
 }
 
 fn badge(grade: Grade) -> Html {

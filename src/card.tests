@@ -2,7 +2,7 @@ import random
 import ./audit { Solved, check_card }
 import ./layout { Layout }
 import ./layout_file
-import ./lettering { collisions }
+import ./lettering { collisions, random_word }
 import ./samples { mill, position_of, railway_of, random_layout, random_yard, wharf, yard }
 import ./sheet { Sheet }
 import ./survey { Limits, Survey }
@@ -150,17 +150,6 @@ test "the names of short tracks stay apart, and inside their frame" {
     engine Warehouse
     """)
   expect collisions(card_for(layout, "|A|*", "A||*").front()) == []
-}
-
-// A word of up to 40 characters, which may all be the widest that there are.
-fn random_word(edit rng: random.Rng) -> Text {
-  var word = ""
-  for _ in 0..=rng.below(4) {
-    letter: Text = if rng.below(20) == 0 { "駅" } else { "{Char('!' + u8(rng.below(94)))}" }
-    word.add(letter.repeat(1 + rng.below(10)))
-  }
-
-  word
 }
 
 test "on any layout, with any names, all the words stay apart and in their places" (

@@ -1,5 +1,6 @@
 // Checks that the words on one side of a card can be read, by measuring them in real fonts, and the
 // cars' letters against their colors.
+import random
 import ./sheet { Element }
 
 // The width of each character from the space to the tilde, in thousandths of the font's size. The
@@ -31,6 +32,17 @@ const serif_bold: List<Int> = [
 // Any character that isn't ASCII is taken to be square, as in Chinese.
 fn width_in(font: [Int], words: Str) -> F64 {
   F64(words.char_list().sum(c => if Int(c) < 127 { font[Int(c) - 32] } else { 1000 })) / 1000.0
+}
+
+// A word of up to 40 characters, which may all be the widest that there are.
+pub fn random_word(edit rng: random.Rng) -> Text {
+  var word = ""
+  for _ in 0..=rng.below(4) {
+    letter: Text = if rng.below(20) == 0 { "駅" } else { "{Char('!' + u8(rng.below(94)))}" }
+    word.add(letter.repeat(1 + rng.below(10)))
+  }
+
+  word
 }
 
 data Bounds { left: F64, top: F64, right: F64, bottom: F64 }
@@ -94,7 +106,7 @@ fn Bounds.holds(self, other: Bounds) -> Bool {
 // Lists the words that run into others, or across the edge of a frame, a banner or a badge.
 pub fn collisions(svg: Str) -> List<Text> {
   page = sheet.parse(svg)
-  names = page.all("defs")[0].with_id("tracks").all("text")
+  names = page.all("defs").flat_map(definitions => definitions.with_id("tracks").all("text"))
   var texts = page.all("text").map(text => (text.text, Bounds.of_text(text)))
   for picture in page.all("g") {
     for name in names {

@@ -28,9 +28,11 @@ fn letter_width(letter: Char) -> F64 {
   }
 }
 
+pub fn text_width(text: Str) -> F64 { text.char_list().sum(letter_width) }
+
 // Returns `size`, or a smaller font size if the text wouldn't fit in `width`.
 pub fn fitted_size(text: Str, size: F64, width: F64) -> Text {
-  number(min(size, width / max(text.char_list().sum(letter_width), 1.0)))
+  number(min(size, width / max(text_width(text), 1.0)))
 }
 
 fn points(line: Line) -> Text {

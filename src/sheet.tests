@@ -71,14 +71,25 @@ fn millimeters(length: Str) -> F64 {
   }
 }
 
-// How long each car in each picture is on paper, in millimeters, not counting its outline.
-pub fn car_lengths(svg: Str) -> List<F64> {
-  page = parse(svg)
+// How long one of the drawing's units is on paper.
+fn unit_mm(page: Element) -> F64 {
   [_, _, width, height] = page.numbers("viewBox") else panic("a view has a corner and a size")
-  unit = min(
+  min(
     millimeters(page.attributes["width"]) / width,
     millimeters(page.attributes["height"]) / height,
   )
+}
+
+pub fn smallest_type_mm(svg: Str) -> F64 {
+  page = parse(svg)
+  sizes = page.all("text").map(text => text.number("font-size") * unit_mm(page))
+  sizes.min() else panic("there are no words")
+}
+
+// How long each car in each picture is on paper, in millimeters, not counting its outline.
+pub fn car_lengths(svg: Str) -> List<F64> {
+  page = parse(svg)
+  unit = unit_mm(page)
   page.all("g").flat_map(picture => {
     scale = picture.numbers("transform")[2]
     picture.cars().map(car => car.children[0].number("width") * scale * unit)
@@ -192,6 +203,29 @@ fn read_panel(frame: Element, page: Element, rails: [Rails]) -> Panel {
 
 fn in_reading_order(elements: [Element]) -> List<Element> {
   elements.sorted_by(element => (element.number("y"), element.number("x")))
+}
+
+// The rows of a score sheet, down its left table and then its right, with bars between their cells.
+pub fn table_rows(svg: Str) -> List<Text> {
+  page = parse(svg)
+  texts = page.all("text").map(text => (text.corner(), text.text))
+  cells = page.all("rect").filter(rect => rect.attributes.get("stroke") == "#857a62")
+  ordered = in_reading_order(cells)
+  rows = ordered.chunks(5).list().sorted_by(row => row[0].number("x"))
+  rows.map(
+    row => row
+      .map(cell => {
+        (center, width, height) = (cell.center(), cell.number("width"), cell.number("height"))
+        texts
+          .filter(
+            ((spot, _)) => (spot.x - center.x).abs() < width / 2.0
+              and (spot.y - center.y).abs() < height / 2.0
+          )
+          .map(text => text.1)
+          .join(" ")
+      })
+      .join("|")
+  )
 }
 
 pub fn Sheet.read(svg: Str) -> Sheet {
