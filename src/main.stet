@@ -10,6 +10,7 @@ import ./layout { Layout }
 import ./layout_file
 import ./paper { Paper }
 import ./parking { CarCount }
+import ./scores
 import ./survey { Limits }
 
 // A side whose cars are shorter than this is saved with a warning.
@@ -91,9 +92,13 @@ pub proof fn paper_never_changes_the_deck(layout: Layout, options: Options, pape
 fn card_name(number: Int) -> Text { "card-{number.zero_pad(2)}" }
 
 // Returns the names of the files whose cars are too small to read easily.
-fn save(deck: Deck, paper: Paper, folder: Path) -> List<Text> {
+fn save(deck: Deck, title: Str, paper: Paper, folder: Path) -> List<Text> {
   io.make_folders(folder)
   _lock = io.lock("{folder}/")
+
+  // A score sheet goes before any card changes, and comes after them all, so it's never out of
+  // date.
+  io.remove("{folder}/card-scores.svg")
   var too_small = List<Text>()
   for index, puzzle in deck.puzzles {
     card = Card(puzzle, index + 1, paper, deck.is_graded)
@@ -107,6 +112,11 @@ fn save(deck: Deck, paper: Paper, folder: Path) -> List<Text> {
     if card.back_car_mm() < readable_car_mm { too_small.push("{name}-back.svg") }
   }
 
+  if deck.is_graded {
+    pars = deck.puzzles.map(puzzle => puzzle.par())
+    io.save("{folder}/card-scores.svg", scores.sheet(title, pars, paper))
+  }
+
   too_small
 }
 
@@ -115,9 +125,10 @@ fn run(options: Options) {
   claim before io.save(_, _, _) { Console.print never called }
   claim before io.save(_, _, _) { io.print_error never called }
 
-  deck = deal(read_layout(options.layout), options)
+  layout = read_layout(options.layout)
+  deck = deal(layout, options)
   folder: Path = if options.out is some(out) { out.path() } else { "cards" }
-  too_small = save(deck, options.paper, folder) catch e {
+  too_small = save(deck, layout.title, options.paper, folder) catch e {
     fail Stop { exit_code: 3, message: "{e}" }
   }
 

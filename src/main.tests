@@ -443,6 +443,19 @@ test "a graded card takes the nearest par that's left" with scenarios {
   })
 }
 
+// Expects any saved score sheet to agree with the saved cards, and returns how many it lists.
+fn checked_scores(title: Str) -> Int? {
+  svg = try read_file("cards/card-scores.svg")
+  rows = sheet.table_rows(svg).filter(row => not row.starts_with("Card"))
+  for index, row in rows {
+    card = saved_card(title, index + 1, is_graded: true)
+    expect row == "{index + 1}|{card.grade()}|{card.par()}||"
+  }
+
+  expect sheet.parse(svg).all("text")[0].text == title
+  rows.size
+}
+
 // Audits the saved cards, and expects that they're those that were listed, climb, and have no
 // twins.
 fn check_graded_deck(layout: Layout, count: Int, listed: Str) -> List<Solved> {
@@ -454,6 +467,7 @@ fn check_graded_deck(layout: Layout, count: Int, listed: Str) -> List<Solved> {
   all = trades.all(layout)
   families = cards.map(card => trades.first_twin((card.start.rows, card.goal.rows), all))
   expect Set.of(families).size == count
+  expect checked_scores(layout.title) == count
   cards
 }
 
@@ -477,6 +491,7 @@ test "on any layout, a graded deck is as it was asked for, or nothing is saved" 
       expect cards.all(card => min_moves <= card.par() <= max_moves)
     } else {
       expect result.exit_code == 1 and saved_sides(count) == []
+      expect read_file("cards/card-scores.svg") is none
     }
   })
 }
@@ -531,5 +546,80 @@ test "a wrong option for a graded deck is named, and nothing is saved" with scen
     result = run_command("wharf {options}")
     expect result.exit_code == 2 and result.stderr.lines()[0].contains(name) and result.stdout == ""
     expect saved_sides(6) == []
+  })
+}
+
+test "the score sheet is on the chosen paper" with scenarios {
+  with_tool(() => {
+    (paper, size) =
+      each(("a4", `width="210mm" height="297mm"`), ("letter", `width="8.5in" height="11in"`))
+    expect run_command("wharf --graded --cars 2 -o deck --paper {paper}").exit_code == 0
+    expect (read_file("deck/card-scores.svg") else panic("no sheet")).contains(size)
+  })
+}
+
+test "a smaller graded deck lists only its own cards, and a plain one leaves no score sheet"
+    with scenarios {
+  with_tool(() => {
+    expect run_command("wharf --graded --cars 2 --cards 3").exit_code == 0
+    third = saved_sides(3)[4..]
+    expect run_command("wharf --graded --cars 3 --cards 2").exit_code == 0
+    expect checked_scores("Pocket Wharf") == 2 and saved_sides(3)[4..] == third
+
+    expect run_command("wharf --cars 2 --cards 1").exit_code == 0
+    expect checked_scores("Pocket Wharf") is none
+  })
+}
+
+test "a refused run leaves the cards and their score sheet alone" with scenarios {
+  with_tool(() => {
+    expect run_command("wharf --graded --cars 2 --cards 2").exit_code == 0
+    before = (saved_sides(2), read_file("cards/card-scores.svg"))
+    (command, exit_code) = each(
+      ("wharf --cars 8", 1),
+      ("wharf --graded --cars 1", 1),
+      ("wharf --graded --cards 1", 2),
+      ("bad --graded", 2),
+    )
+    expect run_command(command).exit_code == exit_code
+    expect (saved_sides(2), read_file("cards/card-scores.svg")) == before
+  })
+}
+
+test "a run that can't save its last card leaves no score sheet" with scenarios {
+  with_tool(() => {
+    expect run_command("wharf --graded --cars 2 --cards 2").exit_code == 0
+    write_file("cards/card-03-back.svg/in-the-way", "")
+    expect run_command("wharf --cars 3 --cards 3{each("", " --graded")}").exit_code == 3
+    expect read_file("cards/card-scores.svg") is none
+  })
+}
+
+test "if the old score sheet can't be removed, no card is replaced" with scenarios {
+  with_tool(() => {
+    write_file("cards/card-scores.svg/in-the-way", "")
+    result = run_command("wharf --cars 2 --cards 2{each("", " --graded")}")
+    expect result.exit_code == 3 and result.stdout == "" and saved_sides(2) == []
+  })
+}
+
+test "whatever stops a run, a score sheet agrees with the cards that it lists" with scenarios {
+  with_tool(() => {
+    is_graded = each(false, true)
+    expect run_command("wharf --graded --cars 1 --cards 3").exit_code == 0
+    options = if is_graded { " --graded --min-moves 6" } else { "" }
+    result = simulate(() => run_command("wharf --cars 2 --cards 2 --max-moves 8{options}"))
+    listed = checked_scores("Pocket Wharf")
+    if result.exit_code == 0 {
+      expect listed == if is_graded { some(2) } else { none }
+    }
+  })
+}
+
+test "two runs into one folder don't leave one's score sheet with the other's cards"
+    with scenarios {
+  with_tool(() => {
+    other = "wharf --cars 2 --cards 2 --max-moves 8{each("", " --graded")}"
+    check_concurrent("wharf --graded --cars 1 --cards 2", other)
   })
 }
