@@ -18,6 +18,25 @@ test "$(ls cards | wc -l)" -eq 198
 grep -q 'every par is exact' noted
 test "$(grep -c 'is too small to read easily' noted)" -eq 198
 
+# A graded deck has the same starts, with seven pairs of like tracks to tell twins by.
+"$PROGRAM" layout.txt --cars 26 --cards 99 --graded > listed 2> noted
+test "$(wc -l < listed)" -eq 99
+test "$(ls cards | wc -l)" -eq 199
+test "$(grep -c 'is too small to read easily' noted)" -eq 198
+sort -c -s -n -k 4 listed
+
+# Fifteen like tracks can trade places in a trillion ways, and one car has only one puzzle on them.
+{
+  echo "siding Lead 20 west of J"
+  for n in $(seq 15); do echo "siding Spur$n 20 east of J"; done
+  echo "engine Lead"
+} > fan.txt
+
+code=0
+"$PROGRAM" fan.txt --cars 1 --graded 2> noted || code=$?
+test "$code" -eq 1
+grep -q 'found only 1 puzzle' noted
+
 # With billions of starts and no puzzle in any, it still gives up.
 code=0
 "$PROGRAM" layout.txt --cars 26 --max-moves 1 2> noted || code=$?

@@ -23,6 +23,12 @@ for side in front back; do
   test "$(letter_sheets)" -eq 1
 done
 
+# The longest score sheet takes one sheet too.
+{ cat layout.txt; echo "siding D 2 east of P"; } > larger.txt
+"$PROGRAM" larger.txt --cards 99 --graded --paper letter --out graded > /dev/null
+print_side graded/card-scores.svg
+test "$(letter_sheets)" -eq 1
+
 # An A4 card doesn't fit, which shows that a second sheet would be counted.
 "$PROGRAM" layout.txt --cards 1 --out a4 > /dev/null
 print_side a4/card-01-front.svg
