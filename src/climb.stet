@@ -1,19 +1,39 @@
 // Picks the puzzles for a graded deck, which climbs from easy to hard.
 import random
-import ./deck { CardCount, Deck, Request, Shortfall }
+import ./deck { CardCount, Deck, Request, Shortfall, is_as_requested, is_from }
 import ./layout { Layout }
 import ./puzzle { Puzzle }
+import ./rulebook { reversals_in }
 import ./survey { Survey }
 import ./twins { Shape }
 import ./yard { Yard }
 
 data Candidate { puzzle: Puzzle, shape: Shape }
 
+// Whether par never falls, and nor do the reversals within one par.
+spec fn climbs(puzzles: [Puzzle]) -> Bool {
+  every j in 0..puzzles.size {
+    every i in 0..j {
+      puzzles[i].moves.size < puzzles[j].moves.size
+        or (puzzles[i].moves.size == puzzles[j].moves.size
+          and reversals_in(puzzles[i].moves) <= reversals_in(puzzles[j].moves))
+    }
+  }
+}
+
 // Returns up to `most` puzzles at each par from `min_moves` up. Twins don't count toward `most`, or
 // they could crowd out the only other puzzles that a par has.
 fn sample(survey: Survey, min_moves: Int, most: Size, edit rng: random.Rng) -> List<Candidate> {
+  claim every card in result {
+    is_from(survey, card.puzzle) and card.puzzle.moves.size >= min_moves
+  }
+
   var found = List<Candidate>(), shapes_by_par = Map<Int, Set<Shape>>()
   for (goal, par) in deck.farthest_goals(survey, edit rng) {
+    invariant every card in found {
+      is_from(survey, card.puzzle) and card.puzzle.moves.size >= min_moves
+    }
+
     edit shapes = shapes_by_par.get_or_insert(par, Set())
     if par < min_moves or shapes.size == most { continue }
 
@@ -49,12 +69,23 @@ fn find_next(candidates: [Candidate], slope: Slope, chosen: [Candidate]) -> Size
 
 // Takes a puzzle for each card in turn, and then puts them in order.
 fn choose(take candidates: List<Candidate>, cards: CardCount) -> List<Puzzle> {
+  claim never (fails Shortfall.no_room)
+  claim if succeeds { result.size == cards and climbs(result) }
+  claim if succeeds {
+    every puzzle in result {
+      any card in old candidates { card.puzzle == puzzle }
+    }
+  }
+
   pars = candidates.map(candidate => candidate.puzzle.par())
   (some(lowest), some(highest)) = (pars.min(), pars.max()) else fail Shortfall.too_few_puzzles(0)
   slope = Slope { lowest, highest, steps: cards - 1 }
 
   var chosen = List<Candidate>()
   while chosen.size < cards {
+    invariant every card in candidates { (old candidates).has(card) }
+    invariant every card in chosen { (old candidates).has(card) }
+
     at = find_next(candidates, slope, chosen) else fail Shortfall.too_few_puzzles(chosen.size)
     next = candidates[at]
     candidates.retain(other => other.shape != next.shape)
@@ -66,6 +97,17 @@ fn choose(take candidates: List<Candidate>, cards: CardCount) -> List<Puzzle> {
 }
 
 pub fn deal(layout: Layout, request: Request, min_moves: Int) -> Deck {
+  claim (fails :no_room) == (request.cars > layout.parking_room())
+  claim if succeeds {
+    result.is_graded and result.puzzles.size == request.cards and climbs(result.puzzles)
+  }
+
+  claim if succeeds {
+    every puzzle in result.puzzles {
+      is_as_requested(layout, request, puzzle) and puzzle.moves.size >= min_moves
+    }
+  }
+
   if request.cars > layout.parking_room() { fail Shortfall.no_room }
 
   // With a sample for every card, a par can't seem to run out while it still has puzzles.
@@ -74,6 +116,10 @@ pub fn deal(layout: Layout, request: Request, min_moves: Int) -> Deck {
   var candidates = List<Candidate>(), shapes = Set<Shape>()
   (starts, first_spare) = deck.starts_for(layout, request.cars, edit rng)
   for at, start in starts {
+    invariant every card in candidates {
+      is_as_requested(layout, request, card.puzzle) and card.puzzle.moves.size >= min_moves
+    }
+
     if at >= first_spare and shapes.size >= request.cards { break }
 
     survey = Survey.explore(layout, start, request.limits)

@@ -52,12 +52,17 @@ fn is_engine_alone_at_home(layout: Layout, yard: Yard) -> Bool {
 
 // Returns each yard that could be a goal, with its distance, farthest first.
 pub fn farthest_goals(survey: Survey, edit rng: random.Rng) -> List<(Yard, Int)> {
-  claim every goal in result { is_goal(survey, goal.0) }
+  claim every goal in result {
+    is_goal(survey, goal.0) and survey.distances[goal.0] == goal.1
+  }
+
   claim result.all_distinct(goal => goal.0)
 
   var goals = List<(Yard, Int)>()
   for yard, distance in survey.distances {
-    invariant every goal in goals { is_goal(survey, goal.0) and not _rest.has(goal.0) }
+    invariant every goal in goals {
+      is_goal(survey, goal.0) and survey.distances[goal.0] == goal.1 and not _rest.has(goal.0)
+    }
 
     if distance > 0 and is_engine_alone_at_home(survey.layout, yard) {
       proof lone_vehicle_is_the_engine(survey, yard)

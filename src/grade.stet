@@ -10,6 +10,10 @@ pub table Grade | word: Str | color: Str {
 }
 
 pub fn Grade.of(par: Int) -> Grade {
+  claim (result.word == "Easy") == (par < 9)
+  claim (result.word == "Medium") == (9 <= par <= 16)
+  claim (result.word == "Hard") == (par > 16)
+
   if par <= 8 { :easy } else if par <= 16 { :medium } else { :hard }
 }
 

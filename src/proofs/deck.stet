@@ -5,7 +5,7 @@ pub spec fn is_goal(survey: Survey, yard: Yard) -> Bool {
   survey.distances.get(yard) is some(distance) and distance > 0 and is_at_rest(survey.layout, yard)
 }
 
-spec fn is_from(survey: Survey, puzzle: Puzzle) -> Bool {
+pub spec fn is_from(survey: Survey, puzzle: Puzzle) -> Bool {
   goal = puzzle.yards[puzzle.moves.size]
   puzzle.layout == survey.layout
     and puzzle.yards[0] == survey.start
