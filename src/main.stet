@@ -91,14 +91,23 @@ pub proof fn paper_never_changes_the_deck(layout: Layout, options: Options, pape
 
 fn card_name(number: Int) -> Text { "card-{number.zero_pad(2)}" }
 
+fn sheet_file(folder: Path) -> Path { "{folder}/card-scores.svg" }
+
 // Returns the names of the files whose cars are too small to read easily.
 fn save(deck: Deck, title: Str, paper: Paper, folder: Path) -> List<Text> {
-  io.make_folders(folder)
-  _lock = io.lock("{folder}/")
-
   // A score sheet goes before any card changes, and comes after them all, so it's never out of
   // date.
-  io.remove("{folder}/card-scores.svg")
+  claim before io.save(_, _, _) { io.remove(sheet_file(folder), _) returned _ }
+  claim before scores.sheet(_, pars, _) {
+    io.save.calls.size == 2 * deck.puzzles.size
+      and io.save never failed
+      and pars == deck.puzzles.map(puzzle => puzzle.moves.size)
+  }
+
+  io.make_folders(folder)
+  _lock = io.lock("{folder}/")
+  io.remove(sheet_file(folder))
+
   var too_small = List<Text>()
   for index, puzzle in deck.puzzles {
     card = Card(puzzle, index + 1, paper, deck.is_graded)
@@ -114,7 +123,7 @@ fn save(deck: Deck, title: Str, paper: Paper, folder: Path) -> List<Text> {
 
   if deck.is_graded {
     pars = deck.puzzles.map(puzzle => puzzle.par())
-    io.save("{folder}/card-scores.svg", scores.sheet(title, pars, paper))
+    io.save(sheet_file(folder), scores.sheet(title, pars, paper))
   }
 
   too_small
