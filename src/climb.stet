@@ -3,10 +3,10 @@ import random
 import ./deck { CardCount, Deck, Request, Shortfall, is_as_requested, is_from }
 import ./layout { Layout }
 import ./puzzle { Puzzle }
-import ./rulebook { reversals_in }
+import ./rulebook { count_in, reversals_in }
 import ./survey { Survey }
-import ./twins { Shape }
-import ./yard { Yard }
+import ./twins { Shape, are_twins, describes }
+import ./yard { Vehicle, Yard }
 
 data Candidate { puzzle: Puzzle, shape: Shape }
 
@@ -21,17 +21,28 @@ spec fn climbs(puzzles: [Puzzle]) -> Bool {
   }
 }
 
+spec fn has_no_twins(puzzles: [Puzzle]) -> Bool {
+  every i in 0..puzzles.size {
+    every j in 0..puzzles.size { i == j or not are_twins(puzzles[i], puzzles[j]) }
+  }
+}
+
 // Returns up to `most` puzzles at each par from `min_moves` up. Twins don't count toward `most`, or
 // they could crowd out the only other puzzles that a par has.
 fn sample(survey: Survey, min_moves: Int, most: Size, edit rng: random.Rng) -> List<Candidate> {
+  proved require every vehicle: Vehicle { count_in(survey.start, vehicle) <= 1 }
   claim every card in result {
-    is_from(survey, card.puzzle) and card.puzzle.moves.size >= min_moves
+    is_from(survey, card.puzzle)
+      and card.puzzle.moves.size >= min_moves
+      and describes(card.shape, card.puzzle)
   }
 
   var found = List<Candidate>(), shapes_by_par = Map<Int, Set<Shape>>()
   for (goal, par) in deck.farthest_goals(survey, edit rng) {
     invariant every card in found {
-      is_from(survey, card.puzzle) and card.puzzle.moves.size >= min_moves
+      is_from(survey, card.puzzle)
+        and card.puzzle.moves.size >= min_moves
+        and describes(card.shape, card.puzzle)
     }
 
     edit shapes = shapes_by_par.get_or_insert(par, Set())
@@ -69,8 +80,15 @@ fn find_next(candidates: [Candidate], slope: Slope, chosen: [Candidate]) -> Size
 
 // Takes a puzzle for each card in turn, and then puts them in order.
 fn choose(take candidates: List<Candidate>, cards: CardCount) -> List<Puzzle> {
+  proved require every card in candidates {
+    describes(card.shape, card.puzzle) and card.puzzle.layout == candidates[0].puzzle.layout
+  }
+
   claim never (fails Shortfall.no_room)
-  claim if succeeds { result.size == cards and climbs(result) }
+  claim if succeeds {
+    result.size == cards and climbs(result) and has_no_twins(result)
+  }
+
   claim if succeeds {
     every puzzle in result {
       any card in old candidates { card.puzzle == puzzle }
@@ -85,6 +103,10 @@ fn choose(take candidates: List<Candidate>, cards: CardCount) -> List<Puzzle> {
   while chosen.size < cards {
     invariant every card in candidates { (old candidates).has(card) }
     invariant every card in chosen { (old candidates).has(card) }
+    invariant chosen.all_distinct(card => card.shape)
+    invariant every card in chosen {
+      every other in candidates { other.shape != card.shape }
+    }
 
     at = find_next(candidates, slope, chosen) else fail Shortfall.too_few_puzzles(chosen.size)
     next = candidates[at]
@@ -92,7 +114,15 @@ fn choose(take candidates: List<Candidate>, cards: CardCount) -> List<Puzzle> {
     chosen.push(next)
   }
 
+  spec unsorted = chosen
   chosen.sort_by(card => (card.puzzle.par(), card.puzzle.reversals()))
+  proof permutation_distinct(chosen, unsorted, card => card.shape)
+  prove every i in 0..chosen.size {
+    every j in 0..chosen.size { i == j or not are_twins(chosen[i].puzzle, chosen[j].puzzle) }
+  } by {
+    twins.twins_have_one_shape(chosen[i].puzzle, chosen[j].puzzle, chosen[i].shape, chosen[j].shape)
+  }
+
   chosen.map(card => card.puzzle)
 }
 
@@ -102,6 +132,7 @@ pub fn deal(layout: Layout, request: Request, min_moves: Int) -> Deck {
     result.is_graded and result.puzzles.size == request.cards and climbs(result.puzzles)
   }
 
+  claim if succeeds { has_no_twins(result.puzzles) }
   claim if succeeds {
     every puzzle in result.puzzles {
       is_as_requested(layout, request, puzzle) and puzzle.moves.size >= min_moves
@@ -117,7 +148,9 @@ pub fn deal(layout: Layout, request: Request, min_moves: Int) -> Deck {
   (starts, first_spare) = deck.starts_for(layout, request.cars, edit rng)
   for at, start in starts {
     invariant every card in candidates {
-      is_as_requested(layout, request, card.puzzle) and card.puzzle.moves.size >= min_moves
+      is_as_requested(layout, request, card.puzzle)
+        and card.puzzle.moves.size >= min_moves
+        and describes(card.shape, card.puzzle)
     }
 
     if at >= first_spare and shapes.size >= request.cards { break }

@@ -374,3 +374,15 @@ pub proof fn twins_have_one_shape(first: Puzzle, second: Puzzle, shape: Shape, o
     has_one_order(shape.tours, other.tours)
   }
 }
+
+// So a deck with no twins has no puzzle twice.
+pub proof fn same_puzzles_are_twins(first: Puzzle, second: Puzzle) {
+  require first.yards[0].rows == second.yards[0].rows
+  require first.yards[first.moves.size].rows == second.yards[second.moves.size].rows
+  claim are_twins(first, second)
+
+  places = range_list(0, first.layout.tracks.size)
+  prove is_trade(first.layout, places)
+  prove becomes(first.yards[0], second.yards[0], places, [])
+  prove becomes(first.yards[first.moves.size], second.yards[second.moves.size], places, [])
+}
