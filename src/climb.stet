@@ -114,9 +114,7 @@ fn choose(take candidates: List<Candidate>, cards: CardCount) -> List<Puzzle> {
     chosen.push(next)
   }
 
-  spec unsorted = chosen
   chosen.sort_by(card => (card.puzzle.par(), card.puzzle.reversals()))
-  proof permutation_distinct(chosen, unsorted, card => card.shape)
   prove every i in 0..chosen.size {
     every j in 0..chosen.size { i == j or not are_twins(chosen[i].puzzle, chosen[j].puzzle) }
   } by {

@@ -149,6 +149,7 @@ pub fn Deck.deal(layout: Layout, request: Request) -> Deck {
   var rng = random.new(request.seed), candidates = List<Puzzle>(), was_cut_short = false
   (starts, first_spare) = starts_for(layout, request.cars, edit rng)
   for at, start in starts {
+    // Each start is new, so its puzzles differ from all the earlier ones.
     invariant all_differ(candidates)
     invariant every puzzle in candidates { is_as_requested(layout, request, puzzle) }
     invariant every puzzle in candidates {
@@ -164,9 +165,6 @@ pub fn Deck.deal(layout: Layout, request: Request) -> Deck {
       every other in found { differ(puzzle, other) }
     }
 
-    proof all_differ_when_joined(candidates, found)
-    prove every puzzle in found { puzzle.yards[0] == start }
-    prove every i in at + 1..starts.size { start != starts[i] }
     candidates.append(found)
     was_cut_short = was_cut_short or survey.was_cut_short
   }

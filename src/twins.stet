@@ -92,6 +92,7 @@ fn reach(roles: [Role], first: TrackId) -> List<Int> {
 
   var visited: List<Int> = [first]
   for at in 0..roles.size {
+    // The spots of the first `at` tracks have been followed.
     invariant visited == reached(roles, first, at)
 
     id = visited.get(at) else continue
@@ -110,12 +111,10 @@ fn tour(roles: [Role], first: TrackId) -> Tour {
   claim result == tour_of(roles, first)
 
   visited = reach(roles, first)
-  visited.map(
-    id => (
-      roles[id].0,
-      roles[id].1.map(spot => (visited.find(spot.0) else panic("it was reached"), spot.1)),
-    )
-  )
+  visited.map(id => {
+    (label, spots) = roles[id]
+    (label, spots.map(spot => (visited.find(spot.0) else panic("it was reached"), spot.1)))
+  })
 }
 
 fn in_order(take tours: List<Tour>) -> List<Tour> {
@@ -129,7 +128,6 @@ pub fn Shape.new(layout: Layout, start: Yard, goal: Yard) -> Shape {
   claim is_shape_of(result, layout, start, goal)
 
   roles = List.filled_by(layout.tracks.size, id => role(layout, start, goal, id))
-  prove roles == roles_of(layout, start, goal)
   tours = List.filled_by(roles.size, id => tour(roles, id))
   prove tours == tours_of(roles)
   Shape { tours: in_order(tours) }

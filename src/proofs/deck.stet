@@ -26,12 +26,3 @@ proof fn keeps_to_the_request(survey: Survey, request: Request, puzzles: [Puzzle
   require every puzzle in puzzles { is_from(survey, puzzle) }
   claim every puzzle in puzzles { is_as_requested(survey.layout, request, puzzle) }
 }
-
-proof fn all_differ_when_joined(first: [Puzzle], second: [Puzzle]) {
-  require all_differ(first), all_differ(second)
-  require every puzzle in first {
-    every other in second { differ(puzzle, other) }
-  }
-
-  claim all_differ(first + second)
-}

@@ -1,12 +1,17 @@
 // Why twins have the same shape.
 part of twins
 
+// A role whose list has no limit on its size.
+type SpecRole = (Label, [Spot])
+
+// These say what the code works out, and have an answer for every input.
+
 spec fn spot_of(yard: Yard, vehicle: Vehicle) -> (Int, Int) {
   id = yard.rows.find_where(row => row.has(vehicle)) else -1
   (id, row_of(yard, id).find(vehicle) else -1)
 }
 
-spec fn role_of(layout: Layout, start: Yard, goal: Yard, id: Int) -> (Label, [Spot]) {
+spec fn role_of(layout: Layout, start: Yard, goal: Yard, id: Int) -> SpecRole {
   track = layout.tracks.get(id) else return ((false, 0, 0, 0, 0), [])
   (first, last) = (row_of(start, id), row_of(goal, id))
   (
@@ -21,7 +26,7 @@ spec fn role_of(layout: Layout, start: Yard, goal: Yard, id: Int) -> (Label, [Sp
   )
 }
 
-spec fn role_at(roles: [(Label, [Spot])], id: Int) -> (Label, [Spot]) {
+spec fn role_at(roles: [SpecRole], id: Int) -> SpecRole {
   if 0 <= id < roles.size { roles[id] } else { ((false, 0, 0, 0, 0), []) }
 }
 
@@ -31,7 +36,7 @@ spec fn with_tracks(visited: [Int], spots: [Spot]) -> [Int] {
   if before.has(last.0) { before } else { before + [last.0] }
 }
 
-spec fn reached(roles: [(Label, [Spot])], first: Int, steps: Int) -> [Int] {
+spec fn reached(roles: [SpecRole], first: Int, steps: Int) -> [Int] {
   if steps <= 0 { return [first] }
 
   before = reached(roles, first, steps - 1)
@@ -42,20 +47,20 @@ spec fn reached(roles: [(Label, [Spot])], first: Int, steps: Int) -> [Int] {
   }
 }
 
-spec fn renumbered(role: (Label, [Spot]), visited: [Int]) -> (Label, [Spot]) {
+spec fn renumbered(role: SpecRole, visited: [Int]) -> SpecRole {
   (role.0, role.1.map(spot => (visited.find(spot.0) else -1, spot.1)))
 }
 
-spec fn tour_of(roles: [(Label, [Spot])], first: Int) -> [(Label, [Spot])] {
+spec fn tour_of(roles: [SpecRole], first: Int) -> [SpecRole] {
   visited = reached(roles, first, roles.size)
   visited.map(id => renumbered(role_at(roles, id), visited))
 }
 
-spec fn roles_of(layout: Layout, start: Yard, goal: Yard) -> [(Label, [Spot])] {
+spec fn roles_of(layout: Layout, start: Yard, goal: Yard) -> [SpecRole] {
   range_list(0, layout.tracks.size).map(id => role_of(layout, start, goal, id))
 }
 
-spec fn tours_of(roles: [(Label, [Spot])]) -> [[(Label, [Spot])]] {
+spec fn tours_of(roles: [SpecRole]) -> [[SpecRole]] {
   range_list(0, roles.size).map(id => tour_of(roles, id))
 }
 
@@ -64,6 +69,8 @@ pub spec fn is_shape_of(shape: Shape, layout: Layout, start: Yard, goal: Yard) -
 
   shape.tours.is_sorted() and is_permutation(shape.tours, tours_of(roles_of(layout, start, goal)))
 }
+
+// If two puzzles' roles match under a trade, so does each step of their tours.
 
 spec fn is_shuffle(places: [Int]) -> Bool {
   (every place in places { 0 <= place < places.size }) and places.all_distinct(place => place)
@@ -81,19 +88,11 @@ spec fn spots_match(before: [Spot], after: [Spot], places: [Int]) -> Bool {
   }
 }
 
-spec fn roles_match(before: [(Label, [Spot])], after: [(Label, [Spot])], places: [Int]) -> Bool {
+spec fn roles_match(before: [SpecRole], after: [SpecRole], places: [Int]) -> Bool {
   before.size == places.size and after.size == places.size and every id, place in places {
     role_at(after, place).0 == before[id].0
       and spots_match(before[id].1, role_at(after, place).1, places)
   }
-}
-
-proof fn found_alike(before: [Int], after: [Int], places: [Int], id: Int) {
-  require is_shuffle(places), tracks_match(before, after, places), 0 <= id < places.size
-  claim after.has(places[id]) == before.has(id)
-  claim after.find(places[id]) == before.find(id)
-
-  prove every i in 0..before.size { (after[i] == places[id]) == (before[i] == id) }
 }
 
 proof fn added_alike(before: [Int], after: [Int], spots: [Spot], moved: [Spot], places: [Int]) {
@@ -104,18 +103,12 @@ proof fn added_alike(before: [Int], after: [Int], spots: [Spot], moved: [Spot], 
   if spots.size > 0 {
     last = spots.size - 1
     added_alike(before, after, spots[..last], moved[..last], places)
-    found_alike(
-      with_tracks(before, spots[..last]),
-      with_tracks(after, moved[..last]),
-      places,
-      spots[last].0,
-    )
   }
 }
 
 proof fn reached_alike(
-  before: [(Label, [Spot])],
-  after: [(Label, [Spot])],
+  before: [SpecRole],
+  after: [SpecRole],
   places: [Int],
   first: Int,
   steps: Int,
@@ -134,8 +127,8 @@ proof fn reached_alike(
 }
 
 proof fn renumbered_alike(
-  role: (Label, [Spot]),
-  moved: (Label, [Spot]),
+  role: SpecRole,
+  moved: SpecRole,
   before: [Int],
   after: [Int],
   places: [Int],
@@ -143,18 +136,9 @@ proof fn renumbered_alike(
   require is_shuffle(places), tracks_match(before, after, places)
   require role.0 == moved.0, spots_match(role.1, moved.1, places)
   claim identical(renumbered(role, before), renumbered(moved, after))
-
-  prove every i in 0..role.1.size { after.find(moved.1[i].0) == before.find(role.1[i].0) } by {
-    found_alike(before, after, places, role.1[i].0)
-  }
 }
 
-proof fn toured_alike(
-  before: [(Label, [Spot])],
-  after: [(Label, [Spot])],
-  places: [Int],
-  first: Int,
-) {
+proof fn toured_alike(before: [SpecRole], after: [SpecRole], places: [Int], first: Int) {
   require is_shuffle(places), roles_match(before, after, places), 0 <= first < places.size
   claim identical(tour_of(before, first), tour_of(after, places[first]))
 
@@ -170,17 +154,9 @@ proof fn toured_alike(
 proof fn trade_is_shuffle(places: [Int], size: Int) {
   require size >= 0, is_permutation(places, range_list(0, size))
   claim places.size == size and is_shuffle(places)
-
-  permutation_size(places, range_list(0, size))
-  permutation_all(places, range_list(0, size), place => 0 <= place < size)
-  permutation_distinct(places, range_list(0, size), place => place)
 }
 
-proof fn tours_only_change_order(
-  before: [(Label, [Spot])],
-  after: [(Label, [Spot])],
-  places: [Int],
-) {
+proof fn tours_only_change_order(before: [SpecRole], after: [SpecRole], places: [Int]) {
   require is_permutation(places, range_list(0, before.size)), roles_match(before, after, places)
   claim is_permutation(tours_of(before), tours_of(after))
 
@@ -192,25 +168,15 @@ proof fn tours_only_change_order(
   }
 
   prove identical(tours_of(before), places.map(id => tour_of(after, id)))
-  permutation_map(places, range_list(0, after.size), id => tour_of(after, id))
 }
+
+// Twins' roles do match, since a vehicle has just one spot in a yard, whatever its letter.
 
 proof fn has_one_spot(yard: Yard, id: Int, at: Int) {
   require 0 <= id < yard.rows.size,
     0 <= at < yard.rows[id].size,
     count_in(yard, yard.rows[id][at]) <= 1
   claim spot_of(yard, yard.rows[id][at]) == (id, at)
-}
-
-proof fn has_a_spot(yard: Yard, vehicle: Vehicle) {
-  require count_in(yard, vehicle) > 0
-  claim 0 <= spot_of(yard, vehicle).0 < yard.rows.size
-  claim row_of(yard, spot_of(yard, vehicle).0).get(spot_of(yard, vehicle).1) == vehicle
-}
-
-proof fn is_counted(yard: Yard, id: Int, at: Int) {
-  require 0 <= at < row_of(yard, id).size
-  claim count_in(yard, row_of(yard, id)[at]) > 0
 }
 
 proof fn spot_moves(
@@ -226,9 +192,7 @@ proof fn spot_moves(
   claim spot_of(after, letters.get(vehicle) else vehicle)
     == (places[spot_of(before, vehicle).0], spot_of(before, vehicle).1)
 
-  has_a_spot(before, vehicle)
   (id, at) = spot_of(before, vehicle)
-  prove row_of(after, places[id]).get(at) == (letters.get(vehicle) else vehicle)
   has_one_spot(after, places[id], at)
 }
 
@@ -288,14 +252,6 @@ proof fn role_moves(
     places,
   )
 
-  prove every at, vehicle in row_of(start, id) { count_in(start, vehicle) > 0 } by {
-    is_counted(start, id, at)
-  }
-
-  prove every at, vehicle in row_of(goal, id) { count_in(goal, vehicle) > 0 } by {
-    is_counted(goal, id, at)
-  }
-
   spots_move(goal, twin_goal, places, letters, row_of(start, id), row_of(twin_start, places[id]))
   spots_move(start, twin_start, places, letters, row_of(goal, id), row_of(twin_goal, places[id]))
 }
@@ -317,7 +273,6 @@ proof fn roles_move(
     tours_of(roles_of(layout, twin_start, twin_goal)),
   )
 
-  trade_is_shuffle(places, layout.tracks.size)
   prove every id in 0..places.size {
     role_of(layout, start, goal, id).0 == role_of(layout, twin_start, twin_goal, places[id]).0
       and spots_match(
@@ -343,6 +298,7 @@ proof fn has_one_order(first: List<Tour>, second: List<Tour>) {
   permutation_sorted(first, second, (a, b) => a < b)
 }
 
+// Whether this is the puzzle's shape.
 pub spec fn describes(shape: Shape, puzzle: Puzzle) -> Bool {
   (start, goal) = (puzzle.yards[0], puzzle.yards[puzzle.moves.size])
   is_shape_of(shape, puzzle.layout, start, goal) and has_each_once(puzzle.layout, start, goal)
@@ -368,11 +324,7 @@ pub proof fn twins_have_one_shape(first: Puzzle, second: Puzzle, shape: Shape, o
     roles_move(layout, start, goal, twin_start, twin_goal, places, letters)
   }
 
-  if are_twins(first, second) {
-    permutation_transitive(shape.tours, tours, twin_tours)
-    permutation_transitive(shape.tours, twin_tours, other.tours)
-    has_one_order(shape.tours, other.tours)
-  }
+  if are_twins(first, second) { has_one_order(shape.tours, other.tours) }
 }
 
 // So a deck with no twins has no puzzle twice.
@@ -382,7 +334,5 @@ pub proof fn same_puzzles_are_twins(first: Puzzle, second: Puzzle) {
   claim are_twins(first, second)
 
   places = range_list(0, first.layout.tracks.size)
-  prove is_trade(first.layout, places)
   prove becomes(first.yards[0], second.yards[0], places, [])
-  prove becomes(first.yards[first.moves.size], second.yards[second.moves.size], places, [])
 }
