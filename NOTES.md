@@ -1,7 +1,7 @@
 # Notes
 
 ## Open questions about the spec
-None.
+- What should the score sheet do with a title that doesn't fit in 3 mm type? It has to be one page, and a title can be of any length. For now the title takes up to three lines, and the rest is cut off with "…".
 
 ## Rules that must always hold
 1. A car moves only when it's coupled to the engine.
@@ -31,20 +31,20 @@ None.
 - No two cards in a deck have the same start and goal. If too few puzzles are found, nothing is saved.
 - The same layout, options and seed give the same cards.
 - If `--max-positions` ends a search, the cards are still made, with a note on standard error. If it leaves too few puzzles, the refusal names that limit.
-- Cards replace files of the same name. Before any does, the folder's score sheet is removed, whether or not the run is graded. Nothing else there is touched, so the later cards of an earlier, larger deck stay, and aren't on the new sheet. A refused run touches nothing.
+- Cards replace files of the same name. Before any does, the folder's score sheet is removed, whether or not the run is graded. Nothing else there is touched, so the later cards of an earlier, larger deck stay, and aren't on the new sheet. If the old sheet can't be removed, the run fails with exit 3 and replaces no card. A refused run touches nothing.
 - A run that fails or is killed while it saves lists no cards, warns of none, and may leave a front with no back, or cards with no score sheet. A run waits while another is saving in the same folder.
 - In the pictures, a train always pushes on to the far end of the track that it stops on.
 - A layout is refused if a junction has tracks on only one side, which is most likely a misspelling, or if a track isn't joined to the rest.
 - The limits on tracks, room, cars and cards aren't from the spec. They keep a layout small, and are what a letter can name and two digits can number.
 - A layout with no title is called "Shunting Puzzle". A comment needs a line of its own.
-- A long title or track name is printed smaller, to fit its place.
+- On a card, a long title or track name is printed smaller, to fit its place. A graded card's title has less room, since the grade is beside it.
 - Car colors repeat after eight cars.
 
 With `--graded`:
 - The same starts are tried, but every goal counts whose par is from `--min-moves` to `--max-moves`. Twins count once toward having enough.
-- If L and H are the lowest and highest pars found, card k of n aims at L + (H − L) × (k − 1) / (n − 1), unrounded. In that order, each takes a remaining puzzle whose par is nearest its aim, the lower par on a tie. Within that par, most reversals wins, then the start that the deck has used least. The cards are then numbered by rising par, and then by rising reversals.
+- If L and H are the lowest and highest pars found, card k of n aims at L + (H − L) × (k − 1) / (n − 1), unrounded. In that order, each takes a remaining puzzle whose par is nearest its aim, the lower par on a tie. Within that par, most reversals wins, then the start that the deck has used least. Starts that differ only by like tracks count as different starts there. The cards are then numbered by rising par, and then by rising reversals.
 - A start offers a random sample of its goals at each par: 40 that aren't twins, or as many as there are cards. So a par is never passed over while it has a puzzle left.
 - Tracks are alike if they have the same room and the same junctions on the same sides, and neither is the engine's. Two puzzles are twins if one's start and goal become the other's when like tracks trade places and the cars are relettered. Taking a puzzle rules out its twins.
 - Par up to 8 is Easy, 9 to 16 is Medium, and above that is Hard. The list and both sides of a card show that word. It stands out on the front, in gray too, and no picture shrinks for it.
-- `card-scores.svg` is one page of the chosen paper, with the layout's title and a row for each card: its number, grade and par, and blanks for the best score and a name. It gives away no moves, its type is at least 3 mm in size, and it's never listed or warned of.
-- `--min-moves` is a wrong option without `--graded`, below 1 or above `--max-moves`, and so is `--cards 1` with `--graded`. If `--min-moves` was given, a refusal for too few puzzles names it.
+- `card-scores.svg` is one page of the chosen paper, with the layout's title and a row for each card: its number, grade and par, and blanks for the best score and a name. It gives away no moves, its type is at least 3 mm in size, and it's never listed or warned of. Above 30 cards it has two tables, side by side.
+- `--min-moves` is a wrong option without `--graded`, below 1 or above `--max-moves`, and so is `--cards 1` with `--graded`. If `--min-moves` was given, a refusal for too few puzzles names it, and one for too many cars doesn't. `--max-moves 0` without `--min-moves` finds no puzzle, which is exit 1.
