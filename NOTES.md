@@ -1,7 +1,7 @@
 # Notes
 
 ## Open questions about the spec
-- What should the score sheet do with a title that doesn't fit in 3 mm type? It has to be one page, and a title can be of any length. For now the title takes up to three lines, and the rest is cut off with "…".
+None.
 
 ## Rules that must always hold
 1. A car moves only when it's coupled to the engine.
@@ -16,6 +16,8 @@
 10. In a graded deck, par never falls from one card to the next, stays within the limits, and has the right grade.
 11. No two cards of a graded deck are the same puzzle, or twins.
 12. A score sheet always agrees with the saved cards that it lists.
+13. A car has the same color in every picture of a deck, and it's the one that the layout file gives, if it gives one.
+14. Colors never change which puzzles are dealt, their pars or their solutions.
 
 ## Other rules that a user would notice
 - A move is one run of the engine in one direction, so a trip into a siding and back is two.
@@ -38,7 +40,10 @@
 - The limits on tracks, room, cars and cards aren't from the spec. They keep a layout small, and are what a letter can name and two digits can number.
 - A layout with no title is called "Shunting Puzzle". A comment needs a line of its own.
 - On a card, a long title or track name is printed smaller, to fit its place. A graded card's title has less room, since the grade is beside it.
-- Car colors repeat after eight cars.
+- A line such as `car A #ffcc00`, anywhere in the layout file, fills that car's body with that color, which is saved in lower case. Cars may share a color, and a line for a car that the deck doesn't use has no effect.
+- A `car` line has one capital from A to Z, then `#` and exactly six hex digits, in either case. Any other form, or a second line for the same letter, is a mistake on that line, even if the car isn't used.
+- A car with no `car` line has its default color, even if another car was given that color. The defaults repeat after eight cars.
+- To keep rule 9 on any color, a car's letter is the usual near-black (#1d1d1b) if that has enough contrast, or else white if that has, or else pure black. The body's color is never adjusted.
 
 With `--graded`:
 - The same starts are tried, but every goal counts whose par is from `--min-moves` to `--max-moves`. Twins count once toward having enough.
@@ -47,4 +52,5 @@ With `--graded`:
 - Tracks are alike if they have the same room and the same junctions on the same sides, and neither is the engine's. Two puzzles are twins if one's start and goal become the other's when like tracks trade places and the cars are relettered. Taking a puzzle rules out its twins.
 - Par up to 8 is Easy, 9 to 16 is Medium, and above that is Hard. The list and both sides of a card show that word. It stands out on the front, in gray too, and no picture shrinks for it.
 - `card-scores.svg` is one page of the chosen paper, with the layout's title and a row for each card: its number, grade and par, and blanks for the best score and a name. It gives away no moves, its type is at least 3 mm in size, and it's never listed or warned of. Above 30 cards it has two tables, side by side.
+- A title that's too long for the score sheet takes up to three lines, and is then cut off with "…".
 - `--min-moves` is a wrong option without `--graded`, below 1 or above `--max-moves`, and so is `--cards 1` with `--graded`. If `--min-moves` was given, a refusal for too few puzzles names it, and one for too many cars doesn't. `--max-moves 0` without `--min-moves` finds no puzzle, which is exit 1.
