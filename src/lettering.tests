@@ -140,7 +140,7 @@ fn luminance(color: Str) -> F64 {
   0.2126 * light[0] + 0.7152 * light[1] + 0.0722 * light[2]
 }
 
-fn contrast(first: Str, second: Str) -> F64 {
+pub fn contrast(first: Str, second: Str) -> F64 {
   (a, b) = (luminance(first), luminance(second))
   (max(a, b) + 0.05) / (min(a, b) + 0.05)
 }

@@ -1,14 +1,14 @@
 // Draws track plans and their vehicles as SVG, in the plan's own units.
 import markup
 import unicode
+import ./color { Color }
 import ./layout { Layout, Track }
 import ./line { Line, Point }
 import ./plan { Plan, slot }
 import ./scene { Figure, Scene }
 import ./yard { Vehicle, engine }
 
-// These are light enough for a black letter, which tells the cars apart on a gray printout too.
-const car_colors: List<Text> = [
+const car_colors: List<Color> = [
   "#f2705f", "#f7c948", "#6db7ec", "#8fd18a", "#cf9fe8", "#f9a8c8", "#5fd4c8", "#d9b48a",
 ]
 
@@ -100,9 +100,9 @@ pub fn tracks(layout: Layout, plan: Plan) -> Html {
 
 fn car(letter: Vehicle) -> Html {
   label = "{Char(letter)}"
-  color = car_colors[Int(letter - 'A') % car_colors.size]
+  body = car_colors[Int(letter - 'A') % car_colors.size]
   """
-    <rect x="{-car_length / 2.0}" y="-13" width="{car_length}" height="26" rx="4" fill="{color}" stroke="#2b2925" stroke-width="1.5"/><text y="7.5" font-size="21" font-weight="bold" text-anchor="middle" fill="#1d1d1b">{label}</text>
+    <rect x="{-car_length / 2.0}" y="-13" width="{car_length}" height="26" rx="4" fill="{body}" stroke="#2b2925" stroke-width="1.5"/><text y="7.5" font-size="21" font-weight="bold" text-anchor="middle" fill="{color.for_letter_on(body)}">{label}</text>
     """
 }
 
