@@ -3,6 +3,7 @@ import markup
 import ./caption
 import ./grade { Grade }
 import ./page { title_stretch }
+import ./paint { Paint }
 import ./paper { Paper }
 import ./picture { fitted_size, number }
 import ./plan { Plan }
@@ -30,14 +31,22 @@ pub type Card {
   puzzle: Puzzle,
   number: Int,
   paper: Paper,
+  paint: Paint,
   is_graded: Bool,
   plan: Plan,
   scenes: List<Scene>,
 }
 
-pub fn Card.new(puzzle: Puzzle, card_number: Int, paper: Paper, is_graded: Bool = false) -> Card {
+pub fn Card.new(
+  puzzle: Puzzle,
+  card_number: Int,
+  paper: Paper,
+  paint: Paint,
+  is_graded: Bool = false,
+) -> Card {
   plan = Plan(puzzle.layout)
-  Card { puzzle, number: card_number, paper, is_graded, plan, scenes: scene.stage(plan, puzzle) }
+  scenes = scene.stage(plan, puzzle)
+  Card { puzzle, number: card_number, paper, paint, is_graded, plan, scenes }
 }
 
 // A part of the sheet, which is 840 by 1188.
@@ -61,7 +70,7 @@ fn Card.picture(self, scene: Scene, area: Area) -> Html {
   x = area.x + (area.width - @plan.width * scale) / 2.0
   y = area.y + (area.height - @plan.height * scale) / 2.0
   place = "translate({number(x)} {number(y)}) scale({area.written_scale(@plan)})"
-  "<g transform=\"{place}\">{picture.scene(scene)}</g>\n"
+  "<g transform=\"{place}\">{picture.scene(scene, @paint)}</g>\n"
 }
 
 fn Card.sheet(self, side: Str, content: Html) -> Text {

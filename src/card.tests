@@ -6,10 +6,11 @@ import ./lettering { collisions, random_word }
 import ./samples { mill, position_of, railway_of, random_layout, random_yard, wharf, yard }
 import ./sheet { Sheet }
 import ./survey { Limits, Survey }
+import ./color
 
 fn card_for(layout: Layout, start: Str, goal: Str) -> Card {
   survey = Survey.explore(layout, yard(start), Limits { max_moves: 30, max_yards: 100_000 })
-  Card(Puzzle.new(survey, yard(goal)), 7, :a4)
+  Card(Puzzle.new(survey, yard(goal)), 7, :a4, Paint {})
 }
 
 // Reads each picture back from the SVG, as the vehicles that stand in each cell of each track.
@@ -55,7 +56,7 @@ fn random_card(layout: Layout, seed: Int, cars: Cars) -> Card {
   start = random_yard(layout, cars, seed)
   survey = Survey.explore(layout, start, Limits { max_moves: 12, max_yards: 300 })
   goals = survey.distances.keys().filter(goal => goal.came_from is none)
-  Card(Puzzle.new(survey, goals[goals.size - 1]), 7, :a4)
+  Card(Puzzle.new(survey, goals[goals.size - 1]), 7, :a4, Paint {})
 }
 
 test "on any layout, the front has the tracks, and the start above the goal" (
@@ -89,6 +90,13 @@ test "the back has a picture of every move, and ends at the goal" {
   expect pictures_in(back, card)
     == ["...|*AB|..|..", "*A.|..B|..|..", "...|..B|*A|..", "*..|..B|.A|.."]
   expect back.contains("Pull A to Spur") and back.contains("par 4, with 3 reversals")
+}
+
+test "a painted car has its color in every picture, and the others keep theirs" {
+  paint = Paint { given: Map.of_pairs([(u8('B'), color.Color("#102030"))]) }
+  card = Card { ..card_for(wharf(), "*|AB||C", "*|BA||C"), paint }
+  expect sheet.car_colors(each(card.front(), card.back()))
+    == ["A #f2705f", "B #102030", "C #6db7ec"]
 }
 
 fn audited(card: Card) -> Solved {
@@ -169,7 +177,7 @@ fn graded_card(layout: Layout, par: Size) -> Card {
   survey =
     Survey.explore(layout, yard("*|AB|CD|E||F"), Limits { max_moves: par, max_yards: 100_000 })
   goal = survey.distances.keys().last_where(goal => goal.came_from is none) else panic("no goal")
-  Card(Puzzle.new(survey, goal), 99, :a4, is_graded: true)
+  Card(Puzzle.new(survey, goal), 99, :a4, Paint {}, is_graded: true)
 }
 
 test "both sides show the grade, and on the front it's large and stands out in gray" {

@@ -8,6 +8,7 @@ import ./deck { CardCount, Deck, Request, Shortfall }
 import ./grade
 import ./layout { Layout }
 import ./layout_file
+import ./paint { Paint }
 import ./paper { Paper }
 import ./parking { CarCount }
 import ./scores
@@ -110,7 +111,7 @@ fn save(deck: Deck, title: Str, paper: Paper, folder: Path) -> List<Text> {
 
   var too_small = List<Text>()
   for index, puzzle in deck.puzzles {
-    card = Card(puzzle, index + 1, paper, deck.is_graded)
+    card = Card(puzzle, index + 1, paper, Paint {}, deck.is_graded)
     name = card_name(index + 1)
 
     // If the run stopped between the two saves, an earlier deck's back would pass for this card's.

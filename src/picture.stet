@@ -4,13 +4,10 @@ import unicode
 import ./color { Color }
 import ./layout { Layout, Track }
 import ./line { Line, Point }
+import ./paint { Paint }
 import ./plan { Plan, slot }
 import ./scene { Figure, Scene }
 import ./yard { Vehicle, engine }
-
-const car_colors: List<Color> = [
-  "#f2705f", "#f7c948", "#6db7ec", "#8fd18a", "#cf9fe8", "#f9a8c8", "#5fd4c8", "#d9b48a",
-]
 
 // The length of a car's body, not counting its outline.
 pub const car_length = 36.0
@@ -98,21 +95,20 @@ pub fn tracks(layout: Layout, plan: Plan) -> Html {
     """
 }
 
-fn car(letter: Vehicle) -> Html {
+fn car(letter: Vehicle, body: Color) -> Html {
   label = "{Char(letter)}"
-  body = car_colors[Int(letter - 'A') % car_colors.size]
   """
     <rect x="{-car_length / 2.0}" y="-13" width="{car_length}" height="26" rx="4" fill="{body}" stroke="#2b2925" stroke-width="1.5"/><text y="7.5" font-size="21" font-weight="bold" text-anchor="middle" fill="{color.for_letter_on(body)}">{label}</text>
     """
 }
 
-fn vehicle(figure: Figure) -> Html {
+fn vehicle(figure: Figure, paint: Paint) -> Html {
   angle = (figure.east.y - figure.west.y).atan2(figure.east.x - figure.west.x).to_degrees()
   place = "translate({number(figure.center.x)} {number(figure.center.y)}) rotate({number(angle)})"
   body: Html = if figure.vehicle == engine {
     "<use href=\"#engine\"/>"
   } else {
-    car(figure.vehicle)
+    car(figure.vehicle, paint.color_of(figure.vehicle))
   }
 
   "<g transform=\"{place}\">{body}</g>\n"
@@ -129,11 +125,11 @@ fn trail(line: Line) -> Html {
 }
 
 // The vehicles of one scene, on the plan that `tracks` defines.
-pub fn scene(scene: Scene) -> Html {
+pub fn scene(scene: Scene, paint: Paint) -> Html {
   var parts = List<Html>()
   if scene.trail is some(line) { parts.push(trail(line)) }
   for row in scene.rows {
-    for figure in row { parts.push(vehicle(figure)) }
+    for figure in row { parts.push(vehicle(figure, paint)) }
   }
 
   "<use href=\"#tracks\"/>\n{parts}"

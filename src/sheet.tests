@@ -96,6 +96,12 @@ pub fn car_lengths(svg: Str) -> List<F64> {
   })
 }
 
+// Each letter and body color that are together in any picture, as in "A #f2705f", in order.
+pub fn car_colors(svg: Str) -> List<Text> {
+  cars = parse(svg).all("g").flat_map(picture => picture.cars())
+  Set.of(cars.map(car => "{car.text} {car.children[0].attributes["fill"]}")).keys().sorted()
+}
+
 pub data Spot { x: F64, y: F64 }
 
 pub fn Spot.distance_to(self, other: Spot) -> F64 { (other.x - @x).hypot(other.y - @y) }
