@@ -77,7 +77,7 @@ test "names can't add markup" {
     siding B 1 east of P
     siding C 1 east of P
     engine <b>&Co
-    """)
+    """).layout
   front = card_for(layout, "*|A|", "*||A").front()
   expect front.contains("&lt;b&gt;&amp;Co")
     and not front.contains("<b>")
@@ -130,7 +130,7 @@ test "a train that's too long goes back to where its move began, and not to a tr
     track Main 2 from P to Q
     siding Spur 3 east of P
     engine Home
-    """)
+    """).layout
 
   // It would take one move fewer if the engine could back out of Stub and stop on Main.
   card = card_for(layout, "*|AB||", "*|A|B|")
@@ -147,7 +147,7 @@ test "the rules allow a train to push on the car that it meets, as the back show
 
 test "a title in capitals stays clear of the par" {
   text = samples.wharf_text.replace("Pocket Wharf", "WEST BROMWICH MODEL RAILWAY")
-  expect collisions(card_for(layout_file.parse(text), "*|A||", "*||A|").front()) == []
+  expect collisions(card_for(layout_file.parse(text).layout, "*|A||", "*||A|").front()) == []
 }
 
 test "the names of short tracks stay apart, and inside their frame" {
@@ -156,7 +156,7 @@ test "the names of short tracks stay apart, and inside their frame" {
     track Weighbridge 1 from P to Q
     siding Warehouse 9 east of Q
     engine Warehouse
-    """)
+    """).layout
   expect collisions(card_for(layout, "|A|*", "A||*").front()) == []
 }
 

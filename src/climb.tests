@@ -32,7 +32,7 @@ test "one start and one par can fill the largest deck, though that's more than a
     siding Middle 2 east of P
     siding Short 1 east of P
     engine Lead
-    """)
+    """).layout
   deck = deal(layout, request(cars: 7, cards: 99, max_moves: 18), 18)
   expect pars_of(deck) == List.filled(99, 18)
 }

@@ -52,12 +52,12 @@ test "says when the layout can't give what's asked" {
   expect Deck.deal(wharf(), request(cars: 1, cards: 6)).puzzles.size == 6
   expect Deck.deal(wharf(), request(cars: 1, cards: 7)) fails :too_few_puzzles(6)
 
-  lone = layout_file.parse("siding A 3 west of P\nsiding B 3 east of P\nengine A")
+  lone = layout_file.parse("siding A 3 west of P\nsiding B 3 east of P\nengine A").layout
   expect Deck.deal(lone, request(cars: 2, cards: 1)) fails :too_few_puzzles(0)
 }
 
 test "the engine's own track has no room for cars, wherever it's listed" {
-  layout = layout_file.parse(samples.wharf_text.replace("engine Spur", "engine Shed"))
+  layout = layout_file.parse(samples.wharf_text.replace("engine Spur", "engine Shed")).layout
   expect Deck.deal(layout, request(cars: 9, cards: 1)) fails :no_room
   expect layout.parking_room() == 8
 }
@@ -77,8 +77,9 @@ test "no card is passed over for one with fewer reversals, a lower par or a more
 }
 
 test "a layout that's full has one start, and can still fill the largest deck" {
-  layout =
-    layout_file.parse(samples.wharf_text.replace("Spur 3", "Spur 4").replace("Quay 3", "Quay 1"))
+  layout = layout_file.parse(
+    samples.wharf_text.replace("Spur 3", "Spur 4").replace("Quay 3", "Quay 1")
+  ).layout
   deck = Deck.deal(layout, request(cars: 5, cards: 99))
   expect Set.of(ends(deck)).size == 99 and Set.of(ends(deck).map(pair => pair.0)).size == 1
 }
@@ -104,7 +105,7 @@ test "a deck is dealt even if the cars are stuck in most starts" {
     track Main 2 from P to Q
     siding Yard 5 west of Q
     engine Home
-    """)
+    """).layout
   expect Deck.deal(layout, request(cars: 4, cards: 6)).puzzles.size == 6
 }
 

@@ -1,6 +1,10 @@
 // Reads the text in which a user describes a layout. README.md gives its form.
 import graph
+import ./color { Color }
 import ./layout { Junction, Layout, Room, Track, max_room, max_tracks }
+import ./paint { Paint }
+
+pub data LayoutFile { layout: Layout, paint: Paint }
 
 // `line` is none if no single line is at fault.
 pub data Mistake { line: Int?, message: Text }
@@ -8,14 +12,20 @@ pub data Mistake { line: Int?, message: Text }
 // A track as it's written, with the names of its junctions.
 data Entry { line: Int, name: Text, room: Room, west: Text?, east: Text? }
 
-type Draft { title: Text? = none, engine: (Int, Text)? = none, entries: List<Entry> = [] }
+type Draft {
+  title: Text? = none,
+  engine: (Int, Text)? = none,
+  entries: List<Entry> = [],
+  paint: Paint = Paint {},
+}
 
 table expected_form(first_word: Str) -> Str {
   "title"  => "expected: title WORDS"
   "siding" => "expected: siding NAME ROOM east|west of JUNCTION"
   "track"  => "expected: track NAME ROOM from JUNCTION to JUNCTION"
   "engine" => "expected: engine TRACK"
-  else     => "a line has to begin with title, siding, track or engine"
+  "car"    => "expected: car LETTER #RRGGBB"
+  else     => "a line has to begin with title, siding, track, engine or car"
 }
 
 fn Draft.add_track(edit self, line: Int, name: Str, digits: Str, west: Text?, east: Text?) {
@@ -31,6 +41,20 @@ fn Draft.add_track(edit self, line: Int, name: Str, digits: Str, west: Text?, ea
   }
 
   @entries.push(Entry { line, name, room, west, east })
+}
+
+fn Draft.add_car(edit self, line: Int, letter: Str, hex: Str) {
+  if letter.size != 1 or letter[0] is not 'A'..='Z' {
+    fail Mistake { line, message: "a car's letter has to be one capital from A to Z" }
+  }
+
+  body = Color.of(hex.lower_ascii())
+    else fail Mistake { line, message: "a color has to be # and six hex digits, such as #ffcc00" }
+  if @paint.given.has(letter[0]) {
+    fail Mistake { line, message: "there's already a color for car {letter}" }
+  }
+
+  @paint.given[letter[0]] = body
 }
 
 fn Draft.add_line(edit self, line: Int, text: Str) {
@@ -52,6 +76,7 @@ fn Draft.add_line(edit self, line: Int, text: Str) {
     ["siding", name, room, "east", "of", junction] => @add_track(line, name, room, junction, none)
     ["siding", name, room, "west", "of", junction] => @add_track(line, name, room, none, junction)
     ["track", name, room, "from", west, "to", east] => @add_track(line, name, room, west, east)
+    ["car", letter, hex] => @add_car(line, letter, hex)
     else => fail Mistake { line, message: expected_form(words[0]) }
   }
 }
@@ -104,7 +129,7 @@ fn junction_number(junctions: [Text], name: Text?) -> Junction? {
   junctions.find(try name) else panic("every junction was put in order")
 }
 
-pub fn parse(text: Str) -> Layout {
+pub fn parse(text: Str) -> LayoutFile {
   var draft = Draft {}
   for index, line in text.trim_prefix("\u{feff}").lines() { draft.add_line(index + 1, line) }
 
@@ -128,5 +153,5 @@ pub fn parse(text: Str) -> Layout {
     fail Mistake { line: stray.line, message: "{stray.name} isn't joined to the engine's track" }
   }
 
-  layout
+  LayoutFile { layout, paint: draft.paint }
 }

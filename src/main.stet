@@ -7,7 +7,7 @@ import ./climb
 import ./deck { CardCount, Deck, Request, Shortfall }
 import ./grade
 import ./layout { Layout }
-import ./layout_file
+import ./layout_file { LayoutFile }
 import ./paint { Paint }
 import ./paper { Paper }
 import ./parking { CarCount }
@@ -43,7 +43,7 @@ Options is cli.Cli {
 // Why a run ended early.
 data Stop { exit_code: u8, message: Text }
 
-fn read_layout(file: cli.File) -> Layout {
+fn read_layout(file: cli.File) -> LayoutFile {
   text = io.read_text(file.path()) catch e { fail Stop { exit_code: 2, message: "{e}" } }
   layout_file.parse(text) catch mistake {
     place = if mistake.line is some(line) { "{file.text()}:{line}" } else { "{file.text()}" }
@@ -95,7 +95,7 @@ fn card_name(number: Int) -> Text { "card-{number.zero_pad(2)}" }
 fn sheet_file(folder: Path) -> Path { "{folder}/card-scores.svg" }
 
 // Returns the names of the files whose cars are too small to read easily.
-fn save(deck: Deck, title: Str, paper: Paper, folder: Path) -> List<Text> {
+fn save(deck: Deck, title: Str, paper: Paper, paint: Paint, folder: Path) -> List<Text> {
   // A score sheet goes before any card changes, and comes after them all, so it's never out of
   // date.
   claim before io.save(_, _, _) { io.remove(sheet_file(folder), _) returned _ }
@@ -111,7 +111,7 @@ fn save(deck: Deck, title: Str, paper: Paper, folder: Path) -> List<Text> {
 
   var too_small = List<Text>()
   for index, puzzle in deck.puzzles {
-    card = Card(puzzle, index + 1, paper, Paint {}, deck.is_graded)
+    card = Card(puzzle, index + 1, paper, paint, deck.is_graded)
     name = card_name(index + 1)
 
     // If the run stopped between the two saves, an earlier deck's back would pass for this card's.
@@ -135,10 +135,10 @@ fn run(options: Options) {
   claim before io.save(_, _, _) { Console.print never called }
   claim before io.save(_, _, _) { io.print_error never called }
 
-  layout = read_layout(options.layout)
+  LayoutFile { layout, paint } = read_layout(options.layout)
   deck = deal(layout, options)
   folder: Path = if options.out is some(out) { out.path() } else { "cards" }
-  too_small = save(deck, layout.title, options.paper, folder) catch e {
+  too_small = save(deck, layout.title, options.paper, paint, folder) catch e {
     fail Stop { exit_code: 3, message: "{e}" }
   }
 

@@ -38,7 +38,7 @@ fn saved_card(title: Str, number: Int, is_graded: Bool = false) -> Solved {
 
 // Audits the saved cards, and expects that they're the deck that was asked for and was listed.
 fn check_saved_deck(layout_text: Str, request: Request, listed: Str) {
-  layout = layout_file.parse(layout_text)
+  layout = layout_file.parse(layout_text).layout
   cards = List.filled_by(request.cards, i => saved_card(layout.title, i + 1))
   lines = List.filled_by(cards.size, i => "card-{(i + 1).zero_pad(2)}: {cards[i].summary()}\n")
   expect listed == lines.join("")
@@ -621,5 +621,67 @@ test "two runs into one folder don't leave one's score sheet with the other's ca
   with_tool(() => {
     other = "wharf --cars 2 --cards 2 --max-moves 8{each("", " --graded")}"
     check_concurrent("wharf --graded --cars 1 --cards 2", other)
+  })
+}
+
+// Expects that every side of these cards has just these cars, each in one color, with letters that
+// can be read.
+fn check_colors(cards: Int, colors: [Text]) {
+  sides = saved_sides(cards)
+  expect sides.size == 2 * cards
+  for (_, svg) in sides {
+    expect sheet.car_colors(svg) == colors
+    expect lettering.car_contrasts(svg).filter(((_, contrast)) => contrast < 4.5) == []
+  }
+}
+
+test "a car has the color that the layout file gives, or else its usual one" with scenarios {
+  with_tool(() => {
+    text = "{samples.wharf_text}car A #ffcc00\ncar C #C0C0C0\n"
+    check_listed(text, "--cards 2", List.filled(2, "par 24, with 23 reversals"))
+    check_colors(2, ["A #ffcc00", "B #f7c948", "C #c0c0c0", "D #8fd18a", "E #cf9fe8"])
+  })
+}
+
+test "cars may share a color, in a graded deck on Letter too" with scenarios {
+  with_tool(() => {
+    check_listed("car E #f0e0b0\ncar B #f0e0b0\n{samples.wharf_text}", "--graded --paper letter", [
+      "Easy, par 4, with 3 reversals",
+      "Easy, par 8, with 7 reversals",
+      "Medium, par 12, with 11 reversals",
+      "Medium, par 16, with 15 reversals",
+      "Hard, par 20, with 19 reversals",
+      "Hard, par 24, with 23 reversals",
+    ])
+
+    check_colors(6, ["A #f2705f", "B #f0e0b0", "C #6db7ec", "D #8fd18a", "E #f0e0b0"])
+  })
+}
+
+test "a line for a car that isn't used has no effect" with scenarios {
+  with_tool(() => {
+    decks = ["car Z #9fd8ff\n", ""].map(unused => {
+      text = "{samples.wharf_text}car B #FFa040\n{unused}"
+      check_listed(text, "--cars 2 --cards 2", List.filled(2, "par 10, with 9 reversals"))
+      check_colors(2, ["A #f2705f", "B #ffa040"])
+      saved_sides(2)
+    })
+
+    expect decks[0] == decks[1]
+  })
+}
+
+test "a wrong or repeated car line is named, and nothing is saved" with scenarios {
+  with_tool(() => {
+    bad_color = "a color has to be # and six hex digits, such as #ffcc00"
+    (lines, number, message) = each(
+      ("car A #fc0\n", 8, bad_color),
+      ("car A #ffcc00\ncar b #c0c0c0\n", 9, "a car's letter has to be one capital from A to Z"),
+      ("car A #ffcc00\ncar B yellow\n", 9, bad_color),
+      ("car H #ffcc00\ncar A #c0c0c0\ncar H #ffcc00\n", 10, "there's already a color for car H"),
+    )
+    write_file("wharf.txt", "{samples.wharf_text}{lines}")
+    expect run_command("wharf.txt") == refusal(2, "wharf.txt:{number}: {message}")
+    expect saved_sides(6) == []
   })
 }

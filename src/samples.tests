@@ -10,13 +10,13 @@ pub const wharf_text: Str = embed "../examples/wharf.txt"
 pub const mill_text: Str = embed "../examples/mill.txt"
 
 // Headshunt 4, and then Goods 5, Coal 3 and Cattle 3 to its east.
-pub fn inglenook() -> Layout { layout_file.parse(inglenook_text) }
+pub fn inglenook() -> Layout { layout_file.parse(inglenook_text).layout }
 
 // Spur 3, and then Quay 3, Crane 2 and Shed 2 to its east.
-pub fn wharf() -> Layout { layout_file.parse(wharf_text) }
+pub fn wharf() -> Layout { layout_file.parse(wharf_text).layout }
 
 // Branch, Dairy, Platform, Loop, Mill and Neck, each with room for 2.
-pub fn mill() -> Layout { layout_file.parse(mill_text) }
+pub fn mill() -> Layout { layout_file.parse(mill_text).layout }
 
 // Reads a yard such as "*A|BC||D", which has the rows between bars, and a star for the engine.
 pub fn yard(text: Str) -> Yard {
@@ -54,7 +54,7 @@ pub fn random_layout_text(seed: Int) -> Text {
   text
 }
 
-pub fn random_layout(seed: Int) -> Layout { layout_file.parse(random_layout_text(seed)) }
+pub fn random_layout(seed: Int) -> Layout { layout_file.parse(random_layout_text(seed)).layout }
 
 // The engine and `cars` cars, or as many as fit, on any tracks and in any order.
 pub fn random_yard(layout: Layout, cars: Size, seed: Int) -> Yard {

@@ -29,7 +29,7 @@ test "tracks aren't alike if their room, their junctions or their sides differ" 
 
 fn fan(sidings: Int, room: Int) -> Layout {
   lines = List.filled_by(sidings, id => "siding S{id} {room} east of P\n")
-  layout_file.parse("siding Lead 2 west of P\n{lines.join("")}engine Lead")
+  layout_file.parse("siding Lead 2 west of P\n{lines.join("")}engine Lead").layout
 }
 
 test "fifteen like tracks are told apart by how their cars go round" {
