@@ -1,4 +1,5 @@
 // These tests run the real main on a simulated machine.
+import random
 import server/scenarios { CommandResult, check_concurrent, read_file, run_command, write_file }
 import ./audit { Solved }
 import ./layout { Room }
@@ -683,5 +684,61 @@ test "a wrong or repeated car line is named, and nothing is saved" with scenario
     write_file("wharf.txt", "{samples.wharf_text}{lines}")
     expect run_command("wharf.txt") == refusal(2, "wharf.txt:{number}: {message}")
     expect saved_sides(6) == []
+  })
+}
+
+// Gives each of the 26 cars a color of any darkness, as in "A #0c4f9e".
+fn random_colors(seed: Int) -> List<Text> {
+  var rng = random.new(seed), colors = List<Text>()
+  for letter in "ABCDEFGHIJKLMNOPQRSTUVWXYZ".chars {
+    colors.push("{letter} #{rng.below(1 << 24).hex(6)}")
+  }
+
+  colors
+}
+
+fn car_lines(colors: [Text]) -> Text { colors.map(color => "car {color}\n").join("") }
+
+test "all 26 cars can have any colors, and their letters still stand out" (seed: Int)
+    with scenarios {
+  with_tool(() => {
+    colors = random_colors(seed)
+    write_file("layout", car_lines(colors) + roomy_text)
+    expect run_command("layout --cars 26 --cards 1 --max-moves 4").exit_code == 0
+    check_colors(1, colors)
+  })
+}
+
+test "the usual colors repeat after eight cars, but a given one doesn't" with scenarios {
+  with_tool(() => {
+    write_file("layout", "car A #000000\n{roomy_text}")
+    expect run_command("layout --cars 9 --cards 1 --max-moves 4").exit_code == 0
+    check_colors(1, [
+      "A #000000", "B #f7c948", "C #6db7ec", "D #8fd18a", "E #cf9fe8", "F #f9a8c8", "G #5fd4c8",
+      "H #d9b48a", "I #f2705f",
+    ])
+  })
+}
+
+test "on any layout, colors change the cars' bodies and letters, and nothing else" (
+  seed: Int,
+  room: Room,
+  cars: Few,
+  is_graded: Bool,
+  paper: Paper,
+) with scenarios {
+  with_tool(() => {
+    text = samples.random_layout_text(seed).replace(" 4 ", " {room} ")
+    options = "--cars {cars} --cards 2 --seed {seed} --max-positions 200 --paper {paper.name}"
+    colors = random_colors(seed)
+    [plain, painted] = ["", car_lines(colors)].map(lines => {
+      write_file("layout", text + lines)
+      result = run_command("layout {options}{if is_graded { " --graded" } else { "" }}")
+      sides = saved_sides(2).map(((name, svg)) => (name, sheet.unpainted(svg)))
+      (result, sides, read_file("cards/card-scores.svg"))
+    }) else panic("there are two runs")
+
+    expect painted == plain
+    if painted.0.exit_code == 0 { check_colors(2, colors[..cars]) }
   })
 }

@@ -102,6 +102,19 @@ pub fn car_colors(svg: Str) -> List<Text> {
   Set.of(cars.map(car => "{car.text} {car.children[0].attributes["fill"]}")).keys().sorted()
 }
 
+// The whole page, but for the colors of the cars' bodies and letters.
+pub fn unpainted(svg: Str) -> Element {
+  var page = parse(svg)
+  for edit picture in page.children {
+    if picture.name != "g" { continue }
+    for edit figure in picture.children {
+      for edit shape in figure.children { _ = shape.attributes.swap_remove("fill") }
+    }
+  }
+
+  page
+}
+
 pub data Spot { x: F64, y: F64 }
 
 pub fn Spot.distance_to(self, other: Spot) -> F64 { (other.x - @x).hypot(other.y - @y) }
