@@ -58,6 +58,15 @@ fn Draft.add_car(edit self, line: Int, letter: Str, hex: Str) {
 }
 
 fn Draft.add_line(edit self, line: Int, text: Str) {
+  // A car line gives its car that color, and leaves alone all that the puzzles come from.
+  claim if succeeds and text.words().list() is ["car", letter, hex] {
+    @paint.given.get(letter[0]) == hex.lower_ascii()
+      and identical(self, Draft { ..old self, paint: @paint })
+  }
+
+  // No later line changes a color.
+  claim every car, body in (old @paint).given { @paint.given.get(car) == body }
+
   words = text.words().list()
   if words.is_empty() or words[0].starts_with("#") { return }
   if words.any(word => word.char_list().any(c => c.is_unsafe_to_print())) {

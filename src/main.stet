@@ -11,6 +11,7 @@ import ./layout_file { LayoutFile }
 import ./paint { Paint }
 import ./paper { Paper }
 import ./parking { CarCount }
+import ./picture
 import ./scores
 import ./survey { Limits }
 
@@ -134,6 +135,16 @@ fn run(options: Options) {
   // Printing to a closed pipe ends the program at once, so nothing is left to save by then.
   claim before io.save(_, _, _) { Console.print never called }
   claim before io.save(_, _, _) { io.print_error never called }
+
+  // Every car that's drawn has the one color that the layout file leads to.
+  claim before picture.car(letter, body) {
+    last read_layout returned file and body == file.paint.color_of(letter)
+  }
+
+  // The deck comes from the tracks and the options alone, so the colors have no say in it.
+  claim before save(deck, _, _, _, _) {
+    last read_layout returned file and dealt(file.layout, options) == deck
+  }
 
   LayoutFile { layout, paint } = read_layout(options.layout)
   deck = deal(layout, options)

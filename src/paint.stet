@@ -10,5 +10,7 @@ const default_colors: List<Color> = [
 pub data Paint { given: Map<Vehicle, Color> = Map() }
 
 pub fn Paint.color_of(self, car: Vehicle) -> Color {
+  claim if @given.get(car) is some(color) { result == color }
+
   @given.get(car) else default_colors[Int(car - 'A') % default_colors.size]
 }
