@@ -742,3 +742,31 @@ test "on any layout, colors change the cars' bodies and letters, and nothing els
     if painted.0.exit_code == 0 { check_colors(2, colors[..cars]) }
   })
 }
+
+// Loop is drawn as long as Main, so it looks as if it could hold more than two.
+const loop_text: Str = """
+  siding Lead 4 west of A
+  track Main 8 from A to B
+  track Loop 2 from A to B
+  siding Neck 2 east of B
+  engine Lead
+  """
+
+test "a back shows which vehicles don't fit on a short track beside a long one" with scenarios {
+  with_tool(() => {
+    check_listed(loop_text, "", [
+      "par 20, with 19 reversals",
+      "par 22, with 17 reversals",
+      "par 22, with 17 reversals",
+      "par 22, with 17 reversals",
+      "par 20, with 17 reversals",
+      "par 20, with 17 reversals",
+    ])
+
+    back = sheet.Sheet.read(read_file("cards/card-05-back.svg") else panic("no back"))
+    shown = back.panels.map(panel => "{panel.words.join(" ")}: {panel.waiting}")
+    expect shown[2] == "3 Push A B to Loop: *AB" and shown[3] == "4 Pull A B D to Lead: "
+    expect shown[13] == "14 Push A E D C to Neck: *AED"
+    expect back.words.any(line => line.contains("waiting on the points"))
+  })
+}

@@ -149,8 +149,9 @@ fn Element.points(self) -> List<Spot> {
 // A track's rails, and the middle of each place where a vehicle may stand.
 pub data Rails { line: List<Spot>, cells: List<Spot> }
 
-// A framed picture, with its words from left to right.
-pub data Panel { words: List<Text>, vehicles: Map<u8, Spot>, trail: List<Spot> }
+// A framed picture, with its words from left to right. `waiting` has the vehicles that are shown as
+// waiting on the points, from west to east.
+pub data Panel { words: List<Text>, vehicles: Map<u8, Spot>, waiting: Text, trail: List<Spot> }
 
 // The panels are in reading order, and so are the words that are outside them.
 pub data Sheet { railway: Railway, rails: List<Rails>, panels: List<Panel>, words: List<Text> }
@@ -189,6 +190,22 @@ fn read_tracks(definitions: Element) -> (Railway, List<Rails>) {
   (Railway { tracks }, rails)
 }
 
+// The vehicles that have a dashed box around them, from west to east.
+fn boxed_vehicles(picture: Element, vehicles: Map<u8, Spot>) -> Text {
+  boxes = picture.all("rect").sorted_by(box => box.number("transform"))
+  letters = boxes.map(box => {
+    [x, y, _] = box.numbers("transform") else panic("a box has a place and an angle")
+    expect box.attributes.has("stroke-dasharray")
+
+    // A vehicle is 36 by 26, and mustn't hide its box.
+    expect box.holds(Spot { x: -20.0, y: -16.0 }) and box.holds(Spot { x: 20.0, y: 16.0 })
+    vehicles.keys().first_where(letter => vehicles[letter].is_at(Spot { x, y }))
+      else panic("a box is empty")
+  })
+
+  letters.utf8_lossy()
+}
+
 fn read_panel(frame: Element, page: Element, rails: [Rails]) -> Panel {
   [picture] = page.all("g").filter(group => {
     [x, y, scale] = group.numbers("transform") else panic("a picture has a place and a scale")
@@ -216,6 +233,7 @@ fn read_panel(frame: Element, page: Element, rails: [Rails]) -> Panel {
   Panel {
     words: words.map(word => word.text),
     vehicles,
+    waiting: boxed_vehicles(picture, vehicles),
     trail: picture.all("polyline").flat_map(line => line.points()),
   }
 }
