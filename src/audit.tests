@@ -64,6 +64,22 @@ fn check_train(sheet: Sheet, now: Position, run: Run, picture: Panel) {
   }
 }
 
+// No track shows more vehicles standing on it than it has room for. Those that don't fit are shown
+// as waiting on the points, and no others are.
+fn check_room(sheet: Sheet, run: Run, picture: Panel) {
+  for id, track in sheet.rails {
+    standing = picture.vehicles.count(
+      (letter, spot) => spot.is_on(track.line) and not picture.waiting.bytes.has(letter)
+    )
+    expect standing <= sheet.railway.tracks[id].room
+  }
+
+  row = run.after.rows[run.to]
+  excess = max(row.size - sheet.railway.tracks[run.to].room, 0)
+  tail = if run.is_eastward { row.first_bytes(excess) } else { row.last_bytes(excess) }
+  expect picture.waiting == tail
+}
+
 // Only what's coupled to the engine has moved, and only forward.
 fn check_motion(run: Run, before: Panel, after: Panel) {
   expect after.vehicles.keys().sorted() == before.vehicles.keys().sorted()
@@ -95,6 +111,7 @@ fn follow(back: Sheet, start: Position, start_picture: Panel) -> List<Run> {
     [run] = back.railway.runs(now).filter(run => caption_for(back.railway, run) == caption)
       else panic("a visitor can't {caption} from {now.rows}")
     check_train(back, now, run, picture)
+    check_room(back, run, picture)
     check_motion(run, before, picture)
     check_trail(back, now, run, before, picture)
     (now, before) = (run.after, picture)
@@ -137,7 +154,7 @@ pub fn check_card(
   (front, back) = (Sheet.read(front_svg), Sheet.read(back_svg))
   expect front.railway == back.railway and front.rails == back.rails
   expect front.panels.map(panel => panel.words.join(" ")) == ["Start", "Goal"]
-  expect front.panels.all(panel => panel.trail.is_empty())
+  expect front.panels.all(panel => panel.trail.is_empty() and panel.waiting.is_empty())
 
   (start, goal) = (front.position_in(front.panels[0]), front.position_in(front.panels[1]))
   runs = follow(back, start, front.panels[0])
