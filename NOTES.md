@@ -18,6 +18,7 @@ None.
 12. A score sheet always agrees with the saved cards that it lists.
 13. A car has the same color in every picture of a deck, and it's the one that the layout file gives, if it gives one.
 14. Colors never change which puzzles are dealt, their pars or their solutions.
+15. No picture shows more vehicles standing on a track than it has room for.
 
 ## Other rules that a user would notice
 - A move is one run of the engine in one direction, so a trip into a siding and back is two.
@@ -36,6 +37,7 @@ None.
 - Cards replace files of the same name. Before any does, the folder's score sheet is removed, whether or not the run is graded. Nothing else there is touched, so the later cards of an earlier, larger deck stay, and aren't on the new sheet. If the old sheet can't be removed, the run fails with exit 3 and replaces no card. A refused run touches nothing.
 - A run that fails or is killed while it saves lists no cards, warns of none, and may leave a front with no back, or cards with no score sheet. A run waits while another is saving in the same folder.
 - In the pictures, a train always pushes on to the far end of the track that it stops on.
+- Each vehicle that doesn't fit there has a black and white dashed box around it, wherever it's drawn, and no other has. Every back's heading says that such a vehicle is waiting on the points.
 - A layout is refused if a junction has tracks on only one side, which is most likely a misspelling, or if a track isn't joined to the rest.
 - The limits on tracks, room, cars and cards aren't from the spec. They keep a layout small, and are what a letter can name and two digits can number.
 - A layout with no title is called "Shunting Puzzle". A comment needs a line of its own.

@@ -138,8 +138,12 @@ fn check_words(
   expect front.words[heading.size..].join(" ") == visitor.rules.join(" ")
 
   summary = if is_graded { solved.graded_summary() } else { solved.summary() }
-  expect back.words
-    == [summary, "{title}: solution {number}", "Orange shows the way the engine came"]
+  expect back.words == [
+    summary,
+    "{title}: solution {number}",
+    "Orange shows the way the engine came",
+    "A vehicle in a dashed box doesn't fit on the train's track, and is waiting on the points",
+  ]
 }
 
 // Expects that the back solves the front, that no visitor can do better, and that both sides say

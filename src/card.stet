@@ -198,10 +198,11 @@ pub fn Card.back(self) -> Text {
   @sheet(
     "back",
     """
-      <rect x="36" y="36" width="768" height="58" rx="10" fill="#1f4d3a"/>
-      <text x="56" y="74" font-family="Georgia, serif" font-size="{fitted_size(title, 26.0, title_width / title_stretch)}" font-weight="bold" fill="#fdf6e0">{title}</text>
-      <text x="786" y="61" font-size="17" font-weight="bold" text-anchor="end" fill="#f1cc62">{grade.summary(@puzzle, @is_graded)}</text>
-      <text x="786" y="82" font-size="13" text-anchor="end" fill="#fdf6e0">Orange shows the way the engine came</text>
+      <rect x="36" y="30" width="768" height="68" rx="10" fill="#1f4d3a"/>
+      <text x="56" y="64" font-family="Georgia, serif" font-size="{fitted_size(title, 26.0, title_width / title_stretch)}" font-weight="bold" fill="#fdf6e0">{title}</text>
+      <text x="786" y="52" font-size="17" font-weight="bold" text-anchor="end" fill="#f1cc62">{grade.summary(@puzzle, @is_graded)}</text>
+      <text x="786" y="71" font-size="13" text-anchor="end" fill="#fdf6e0">Orange shows the way the engine came</text>
+      <text x="786" y="89" font-size="13" text-anchor="end" fill="#fdf6e0">A vehicle in a dashed box doesn't fit on the train's track, and is waiting on the points</text>
       {pictures}
       """,
   )

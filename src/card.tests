@@ -118,6 +118,17 @@ test "the back shows a train on the points, at either end of a loop" {
   expect solved.par() == 2 and solved.runs[0].after.must_return_to is not none
 }
 
+test "a waiting vehicle's box stands out in gray, and its car keeps its color" {
+  paint = Paint { given: Map.of_pairs([(u8('A'), color.Color("#000000"))]) }
+  back = Card { ..card_for(wharf(), "*A||BC|", "*AB||C|"), paint }.back()
+  expect Sheet.read(back).panels.map(panel => panel.waiting) == ["*A", ""]
+  expect sheet.car_colors(back) == ["A #000000", "B #f7c948", "C #6db7ec"]
+  for box in sheet.parse(back).all("g")[0].all("rect") {
+    expect lettering.contrast(box.attributes["stroke"], box.attributes["fill"]) >= 7.0
+    expect box.number("stroke-width") >= 3.0
+  }
+}
+
 test "the back shows the engine pushing and pulling at once" {
   (start, goal, pushed) = each(("A*B|||", "|A*B||", "B"), ("|A*B||", "A*B|||", "A"))
   expect audited(card_for(wharf(), start, goal)).runs[0].pushed == pushed

@@ -102,6 +102,13 @@ fn car(letter: Vehicle, body: Color) -> Html {
     """
 }
 
+// Marks a vehicle that's waiting on the points. It's black and white, so it shows in gray too.
+fn dashed_box(place: Str) -> Html {
+  """
+    <rect transform="{place}" x="-20" y="-17" width="40" height="34" fill="#ffffff" stroke="#000000" stroke-width="3" stroke-dasharray="8 4.33"/>
+    """
+}
+
 fn vehicle(figure: Figure, paint: Paint) -> Html {
   angle = (figure.east.y - figure.west.y).atan2(figure.east.x - figure.west.x).to_degrees()
   place = "translate({number(figure.center.x)} {number(figure.center.y)}) rotate({number(angle)})"
@@ -111,7 +118,8 @@ fn vehicle(figure: Figure, paint: Paint) -> Html {
     car(figure.vehicle, paint.color_of(figure.vehicle))
   }
 
-  "<g transform=\"{place}\">{body}</g>\n"
+  mark: Html = if figure.is_waiting { dashed_box(place) } else { "" }
+  "{mark}<g transform=\"{place}\">{body}</g>\n"
 }
 
 // Marks the way that the engine came, with a ring where it set off.

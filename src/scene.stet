@@ -2,14 +2,15 @@
 //
 // The rules only know the order of the vehicles on a track. A picture needs their places too, and
 // a car mustn't shift from one picture to the next unless the engine has moved it.
-import ./layout { Layout, Track }
+import ./layout { Layout, Room, Track }
 import ./line { Line, Point }
 import ./plan { Plan, slot }
 import ./puzzle { Puzzle }
 import ./yard { Heading, Move, Vehicle, Yard, engine }
 
-// A vehicle, and the ends and the middle of the stretch of track that it takes.
-pub data Figure { vehicle: Vehicle, west: Point, center: Point, east: Point }
+// A vehicle, and the ends and the middle of the stretch of track that it takes. One that doesn't
+// fit on its track is waiting on the points, which its place alone may not show.
+pub data Figure { vehicle: Vehicle, west: Point, center: Point, east: Point, is_waiting: Bool }
 
 pub data Scene {
   // The figures on each track, from west to east.
@@ -48,8 +49,18 @@ fn first_slot_at_start(track: Track, row: [Vehicle]) -> Int {
   first_slot_on_arrival(track.room, row, if track.east is none { :east } else { :west })
 }
 
+spec fn count_standing(row: [Figure]) -> Int { row.count(figure => not figure.is_waiting) }
+
+// Whether no track has more vehicles standing on it than it has room for.
+spec fn keeps_to_room(layout: Layout, rows: [List<Figure>]) -> Bool {
+  rows.size <= layout.tracks.size
+    and every id, row in rows { count_standing(row) <= layout.tracks[id].room }
+}
+
 // `origin` is how far along `line` slot 0 begins.
-fn figures(line: Line, origin: F64, first_slot: Int, row: [Vehicle]) -> List<Figure> {
+fn figures(line: Line, origin: F64, room: Room, first_slot: Int, row: [Vehicle]) -> List<Figure> {
+  claim count_standing(result) <= room
+
   List.filled_by(row.size, i => {
     distance = origin + F64(first_slot + i) * slot
     Figure {
@@ -57,6 +68,7 @@ fn figures(line: Line, origin: F64, first_slot: Int, row: [Vehicle]) -> List<Fig
       west: line.point_at(distance),
       center: line.point_at(distance + slot / 2.0),
       east: line.point_at(distance + slot),
+      is_waiting: not (0 <= first_slot + i < room),
     }
   })
 }
@@ -68,17 +80,25 @@ fn engine_distance(origin: F64, first_slot: Int, row: [Vehicle]) -> F64 {
 
 // Returns a scene for each of the puzzle's yards.
 pub fn stage(plan: Plan, puzzle: Puzzle) -> List<Scene> {
+  claim result.size == puzzle.yards.size
+  claim every scene in result { keeps_to_room(puzzle.layout, scene.rows) }
+
   layout = puzzle.layout
   var rows = List<List<Figure>>()
   for id, row in puzzle.yards[0].rows {
-    first_slot = first_slot_at_start(layout.tracks[id], row)
-    rows.push(figures(plan.tracks[id].line, plan.tracks[id].lead_in, first_slot, row))
+    invariant rows.size == id and keeps_to_room(layout, rows)
+
+    (track, drawn) = (layout.tracks[id], plan.tracks[id])
+    rows.push(figures(drawn.line, drawn.lead_in, track.room, first_slot_at_start(track, row), row))
   }
 
   home = puzzle.yards[0].engine_track
   var train_slot = first_slot_at_start(layout.tracks[home], puzzle.yards[0].rows[home])
   var scenes: List<Scene> = [Scene { rows, trail: none }]
   for i, move in puzzle.moves {
+    invariant keeps_to_room(layout, rows)
+    invariant every scene in scenes { keeps_to_room(layout, scene.rows) }
+
     before = puzzle.yards[i]
     from = before.engine_track
     route = Route.of(plan, layout, before, move)
@@ -89,8 +109,9 @@ pub fn stage(plan: Plan, puzzle: Puzzle) -> List<Scene> {
     rows[from].retain(figure => stays.has(figure.vehicle))
 
     arrived = puzzle.yards[i + 1].rows[move.to]
-    train_slot = first_slot_on_arrival(layout.tracks[move.to].room, arrived, move.heading)
-    rows[move.to] = figures(route.line, route.arrival, train_slot, arrived)
+    room = layout.tracks[move.to].room
+    train_slot = first_slot_on_arrival(room, arrived, move.heading)
+    rows[move.to] = figures(route.line, route.arrival, room, train_slot, arrived)
     stopped = engine_distance(route.arrival, train_slot, arrived)
     scenes.push(Scene { rows, trail: route.line.between(set_off, stopped) })
   }
