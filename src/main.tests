@@ -770,3 +770,17 @@ test "a back shows which vehicles don't fit on a short track beside a long one" 
     expect back.words.any(line => line.contains("waiting on the points"))
   })
 }
+
+test "a front allows the long tail that its par needs" with scenarios {
+  with_tool(() => {
+    write_file("layout", loop_text)
+    expect run_command("layout").exit_code == 0
+    front = sheet.Sheet.read(read_file("cards/card-05-front.svg") else panic("no front"))
+    expect front.words.join(" ").contains(
+      "tail may be any length, even reaching back onto the track that the train came from"
+    )
+
+    // Neck has room for two, so four of these stick out.
+    expect saved_card("Shunting Puzzle", 5).runs[13].after.rows[3] == "*AEDCB"
+  })
+}
