@@ -18,6 +18,7 @@ pub const rules: List<Text> = [
   "The number by a track's name is the most it holds. The engine counts as one.",
   "Too long?",
   "Let the train's tail wait on the points.",
+  "The tail may be any length, even reaching back onto the track that the train came from.",
   "Your next move must end on the track where this one began, with a train that fits there.",
   "Never leave a car on the points.",
   "To win",
@@ -88,7 +89,8 @@ pub fn Railway.runs(self, now: Position) -> List<Run> {
           "{now.rows[to]}{pushed}*{pulled}"
         }
 
-        // The engine takes a car's room, and only its own train may wait on the points.
+        // The engine takes a car's room, and only its own train may wait on the points. Any number
+        // of its vehicles may, and they take none of the room on the track that they came from.
         is_too_long = rows[to].size > @tracks[to].room
         if left.size > @tracks[from].room { continue }
         if now.must_return_to is some(back) and (to != back or is_too_long) { continue }
