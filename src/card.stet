@@ -22,7 +22,11 @@ const rules: List<(Text, Text)> = [
   ("No passing", "You may run through empty tracks. On a track with cars, couple up to them,"),
   ("", "push them along it if you like, and stop on that track. That's all one move."),
   ("Room", "The number by a track's name is the most it holds. The engine counts as one."),
-  ("Too long?", "Let the train's tail wait on the points. Your next move must end on the track"),
+  (
+    "Too long?",
+    "Let the train's tail wait on the points. The tail may be any length, even reaching",
+  ),
+  ("", "back onto the track that the train came from. Your next move must end on the track"),
   ("", "where this one began, with a train that fits there. Never leave a car on the points."),
   ("To win", "Match the goal's order on every track, engine included."),
 ]
@@ -119,7 +123,7 @@ fn Card.front_panel(self, name: Str, scene: Scene, y: F64) -> Html {
 fn printed_rules() -> Html {
   var lines = List<Html>()
   for i, (lead, rest) in rules {
-    y = 942 + 23 * i
+    y = 939 + 21 * i
     lines.push("""
       <text x="146" y="{y}" font-size="16" font-weight="bold" text-anchor="end" fill="#a5281b">{lead}</text>
       <text x="160" y="{y}" font-size="16">{rest}</text>
