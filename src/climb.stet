@@ -4,6 +4,7 @@ import ./deck { CardCount, Deck, Request, Shortfall, is_as_requested, is_from }
 import ./layout { Layout }
 import ./puzzle { Puzzle }
 import ./rulebook { count_in, reversals_in }
+import ./search { Search }
 import ./survey { Survey }
 import ./twins { Shape, are_twins, describes }
 import ./yard { Vehicle, Yard }
@@ -141,25 +142,23 @@ pub fn deal(layout: Layout, request: Request, min_moves: Int) -> Deck {
 
   // With a sample for every card, a par can't seem to run out while it still has puzzles.
   most = max(deck.goals_per_start, request.cards)
-  var rng = random.new(request.seed), was_cut_short = false
+  var rng = random.new(request.seed), search = Search(layout, request.cars, edit rng)
   var candidates = List<Candidate>(), shapes = Set<Shape>()
-  (starts, first_spare) = deck.starts_for(layout, request.cars, edit rng)
-  for at, start in starts {
+  loop {
+    invariant search.layout == layout and search.cars == request.cars
     invariant every card in candidates {
       is_as_requested(layout, request, card.puzzle)
         and card.puzzle.moves.size >= min_moves
         and describes(card.shape, card.puzzle)
     }
 
-    if at >= first_spare and shapes.size >= request.cards { break }
-
-    survey = Survey.explore(layout, start, request.limits)
+    survey = search.next(request.limits, has_enough: shapes.size >= request.cards) else break
     found = sample(survey, min_moves, most, edit rng)
     for candidate in found { shapes.add(candidate.shape) }
     candidates.append(found)
-    was_cut_short = was_cut_short or survey.was_cut_short
   }
 
+  was_cut_short = search.was_cut_short
   if was_cut_short and shapes.size < request.cards { fail Shortfall.cut_short(shapes.size) }
 
   Deck { puzzles: choose(candidates, request.cards), was_cut_short, is_graded: true }

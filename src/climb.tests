@@ -56,12 +56,10 @@ data Known { ends: Ends, family: Ends, par: Int, reversals: Int }
 // Every puzzle within the limits, from the starts that a deck has to try.
 fn every_puzzle(layout: Layout, request: Request, min_moves: Int) -> List<Known> {
   var rng = random.new(request.seed), known = List<Known>()
-  (starts, first_spare) = deck.starts_for(layout, request.cars, edit rng)
+  var search = Search(layout, request.cars, edit rng)
   all_trades = trades.all(layout)
-  for at, yard in starts {
-    if at >= first_spare and count_families(known) >= request.cards { break }
-
-    start = position_of(yard)
+  while search.next(request.limits, count_families(known) >= request.cards) is some(survey) {
+    start = position_of(survey.start)
     for goal, (par, reversals) in railway_of(layout).best_scores(start, request.limits.max_moves) {
       if par < min_moves or goal[layout.home] != "*" { continue }
       ends = (start.rows, goal)

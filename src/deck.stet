@@ -5,19 +5,15 @@ import random
 import ./layout { Layout }
 import ./puzzle { Puzzle }
 import ./parking { CarCount, has_cars, is_at_rest }
+import ./search { Search }
 import ./survey { Limits, Survey }
 import ./yard { Yard }
 
 // Each card has a number of two digits.
 pub type CardCount = Int where 1 <= it <= 99
 
-// How widely to look. More of these would find slightly harder puzzles, more slowly.
-const starts_to_try = 10
+// More would find slightly harder puzzles, more slowly.
 pub const goals_per_start = 40
-
-// If those starts have too few puzzles, this many others are tried in turn. A large layout has
-// billions, so there has to be an end.
-const spare_starts = 1000
 
 // A start that's already in the deck has to be this many reversals better to be used again.
 const repeat_penalty = 2
@@ -120,20 +116,6 @@ fn choose(take candidates: List<Puzzle>, cards: CardCount) -> List<Puzzle> {
   puzzles
 }
 
-// Returns the starts to try, in order, and the position of the first that's only a spare.
-pub fn starts_for(layout: Layout, cars: CarCount, edit rng: random.Rng) -> (List<Yard>, Size) {
-  proved require cars <= layout.parking_room()
-  claim every start in result.0 { parking.is_start(layout, cars, start) }
-  claim every j in 0..result.0.size {
-    every i in 0..j { result.0[i] != result.0[j] }
-  }
-
-  var starts = parking.random_starts(layout, cars, starts_to_try, edit rng)
-  first_spare = starts.size
-  for start in parking.first_starts(layout, cars, spare_starts) { starts.push_unique(start) }
-  (starts, first_spare)
-}
-
 pub fn Deck.deal(layout: Layout, request: Request) -> Deck {
   claim (fails :no_room) == (request.cars > layout.parking_room())
   claim if succeeds {
@@ -146,19 +128,17 @@ pub fn Deck.deal(layout: Layout, request: Request) -> Deck {
 
   if request.cars > layout.parking_room() { fail Shortfall.no_room }
 
-  var rng = random.new(request.seed), candidates = List<Puzzle>(), was_cut_short = false
-  (starts, first_spare) = starts_for(layout, request.cars, edit rng)
-  for at, start in starts {
+  var rng = random.new(request.seed), candidates = List<Puzzle>()
+  var search = Search(layout, request.cars, edit rng)
+  loop {
+    invariant search.layout == layout and search.cars == request.cars
+
     // Each start is new, so its puzzles differ from all the earlier ones.
     invariant all_differ(candidates)
     invariant every puzzle in candidates { is_as_requested(layout, request, puzzle) }
-    invariant every puzzle in candidates {
-      every i in at..starts.size { puzzle.yards[0] != starts[i] }
-    }
+    invariant every puzzle in candidates { search.tried.has(puzzle.yards[0]) }
 
-    if at >= first_spare and candidates.size >= request.cards { break }
-
-    survey = Survey.explore(layout, start, request.limits)
+    survey = search.next(request.limits, has_enough: candidates.size >= request.cards) else break
     found = farthest_puzzles(survey, max(goals_per_start, request.cards), edit rng)
     proof keeps_to_the_request(survey, request, found)
     prove every puzzle in candidates {
@@ -166,9 +146,9 @@ pub fn Deck.deal(layout: Layout, request: Request) -> Deck {
     }
 
     candidates.append(found)
-    was_cut_short = was_cut_short or survey.was_cut_short
   }
 
+  was_cut_short = search.was_cut_short
   if was_cut_short and candidates.size < request.cards { fail Shortfall.cut_short(candidates.size) }
 
   Deck { puzzles: choose(candidates, request.cards), was_cut_short }

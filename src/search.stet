@@ -1,0 +1,61 @@
+// Surveys a layout's starts one after another, for a deck of either kind, and decides when to stop.
+import random
+import ./layout { Layout }
+import ./parking { CarCount, is_start }
+import ./survey { Limits, Survey }
+import ./yard { Yard }
+
+// How widely to look. More would find slightly harder puzzles, more slowly.
+const starts_to_try = 10
+
+// If those starts have too few puzzles, further ones are tried in turn. A large layout has
+// billions, so there has to be an end.
+const max_further_starts = 1000
+
+pub type Search {
+  pub readonly layout: Layout,
+  pub readonly cars: CarCount,
+  // The starts that are tried however many puzzles have been found.
+  first: List<Yard>,
+  further: List<Yard>,
+  pub readonly tried: Set<Yard> = Set(),
+  // Whether the limit on positions ended any survey.
+  pub readonly was_cut_short: Bool = false,
+}
+  claim every start in @first { is_start(@layout, @cars, start) }
+  claim every start in @further { is_start(@layout, @cars, start) }
+
+pub fn Search.new(layout: Layout, cars: CarCount, edit rng: random.Rng) -> Search {
+  proved require cars <= layout.parking_room()
+  claim result.layout == layout and result.cars == cars
+
+  first = parking.random_starts(layout, cars, starts_to_try, edit rng)
+  Search { layout, cars, first, further: parking.first_starts(layout, cars, max_further_starts) }
+}
+
+fn Search.next_start(self, has_enough: Bool) -> Yard? {
+  claim if result is some(start) { is_start(@layout, @cars, start) and not @tried.has(start) }
+
+  if @first.first_where(start => not @tried.has(start)) is some(start) { return start }
+  if has_enough { return none }
+  @further.first_where(start => not @tried.has(start))
+}
+
+// Surveys another start, unless the search is over. `has_enough` says whether the earlier surveys
+// had enough puzzles.
+pub fn Search.next(edit self, limits: Limits, has_enough: Bool) -> Survey? {
+  claim @layout == old @layout and @cars == old @cars
+  claim every start in old @tried { @tried.has(start) }
+  claim if result is some(survey) {
+    survey.layout == @layout
+      and is_start(@layout, @cars, survey.start)
+      and @tried.has(survey.start)
+      and not (old @tried).has(survey.start)
+      and every _, distance in survey.distances { distance <= limits.max_moves }
+  }
+
+  survey = Survey.explore(@layout, try @next_start(has_enough), limits)
+  @tried.add(survey.start)
+  @was_cut_short = @was_cut_short or survey.was_cut_short
+  survey
+}
