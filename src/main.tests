@@ -784,3 +784,28 @@ test "a front allows the long tail that its par needs" with scenarios {
     expect saved_card("Shunting Puzzle", 5).runs[13].after.rows[3] == "*AEDCB"
   })
 }
+
+// Four cars have nine starts here, and the hardest leaves the longest siding empty.
+const nine_text: Str = """
+  siding A 2 west of J
+  siding B 2 west of K
+  siding C 6 east of K
+  track D 2 from J to K
+  engine D
+  """
+
+test "no seed misses a small layout's hardest start" with scenarios {
+  with_tool(() => {
+    check_listed(nine_text, "--cars 4 --graded --cards 5", [
+      "Easy, par 5, with 4 reversals",
+      "Easy, par 8, with 7 reversals",
+      "Medium, par 11, with 9 reversals",
+      "Medium, par 14, with 13 reversals",
+      "Hard, par 18, with 17 reversals",
+    ])
+
+    for seed in 1..=12 {
+      check_listed(nine_text, "--cars 4 --cards 1 --seed {seed}", ["par 18, with 17 reversals"])
+    }
+  })
+}
