@@ -109,26 +109,10 @@ test "a deck is dealt even if the cars are stuck in most starts" {
   expect Deck.deal(layout, request(cars: 4, cards: 6)).puzzles.size == 6
 }
 
-// Every way to add `cars` to the rows, in order, from the track `first` on.
-fn ways_to_add(layout: Layout, rows: List<Text>, cars: Str, first: Int) -> List<List<Text>> {
-  if cars.is_empty() { return [rows] }
-
-  var ways = List<List<Text>>()
-  for id in first..rows.size {
-    if id == layout.home or rows[id].size == layout.tracks[id].room { continue }
-    var next = rows
-    next[id].add(cars[..1])
-    ways.append(ways_to_add(layout, next, cars[1..], id))
-  }
-
-  ways
-}
-
 // How many puzzles a visitor would find by trying every start, up to one more than a deck can have.
-fn count_puzzles(layout: Layout, cars: Str, max_moves: Int) -> Int {
-  var rows = List<Text>.filled(layout.tracks.size, ""), count = 0
-  rows[layout.home] = "*"
-  for start in ways_to_add(layout, rows, cars, 0) {
+fn count_puzzles(layout: Layout, cars: Int, max_moves: Int) -> Int {
+  var count = 0
+  for start in samples.every_start(layout, cars) {
     best = railway_of(layout).best_scores(Position { rows: start }, max_moves)
     count += best.count((goal, _) => goal != start and goal[layout.home] == "*")
     if count >= 100 { return 100 }
@@ -146,7 +130,7 @@ test "on any layout, a deck is refused only if there aren't enough puzzles" (
   max_moves: FewMoves,
 ) {
   layout = random_layout(seed)
-  count = count_puzzles(layout, "ABC"[..cars], max_moves)
+  count = count_puzzles(layout, cars, max_moves)
   if count > 0 {
     _ = Deck.deal(layout, request(cars, min(count, 99), seed, max_moves))
   }

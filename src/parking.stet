@@ -32,6 +32,29 @@ spec fn is_share(rooms: [Int], cars: Int, share: [Int]) -> Bool {
     and every id, count in share { 0 <= count <= rooms[id] }
 }
 
+spec fn has_share(layout: Layout, start: Yard, share: [Int]) -> Bool {
+  start.rows.size == share.size
+    and every id, count in share { id == layout.home or start.rows[id].size == count }
+}
+
+// Whether these starts have every way to share out the cars among the tracks.
+pub spec fn is_every_start(layout: Layout, cars: Int, starts: [Yard]) -> Bool {
+  every share: List<Int> {
+    if is_share(rooms_for_cars(layout), cars, share) {
+      any start in starts { has_share(layout, start, share) }
+    }
+  }
+}
+
+// Whether there are more than `count` of those ways.
+pub spec fn has_more_starts(layout: Layout, cars: Int, count: Int) -> Bool {
+  any shares: List<List<Int>> {
+    shares.size > count
+      and shares.all_distinct(share => share)
+      and every share in shares { is_share(rooms_for_cars(layout), cars, share) }
+  }
+}
+
 // How many cars may start on each track.
 fn rooms_for_cars(layout: Layout) -> List<Int> {
   claim result.size == layout.tracks.size and result.sum() == layout.parking_room()

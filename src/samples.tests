@@ -71,6 +71,36 @@ pub fn random_yard(layout: Layout, cars: Size, seed: Int) -> Yard {
   Yard { rows, engine_track: places[0] }
 }
 
+// Every way to add `cars` to the rows, in order, from the track `first` on.
+fn ways_to_add(layout: Layout, rows: List<Text>, cars: Str, first: Int) -> List<List<Text>> {
+  if cars.is_empty() { return [rows] }
+
+  var ways = List<List<Text>>()
+  for id in first..rows.size {
+    if id == layout.home or rows[id].size == layout.tracks[id].room { continue }
+    var next = rows
+    next[id].add(cars[..1])
+    ways.append(ways_to_add(layout, next, cars[1..], id))
+  }
+
+  ways
+}
+
+// The rows of every start that a layout has.
+pub fn every_start(layout: Layout, cars: Int) -> List<List<Text>> {
+  var rows = List<Text>.filled(layout.tracks.size, "")
+  rows[layout.home] = "*"
+  ways_to_add(layout, rows, "ABCDEFGHIJKLMNOPQRSTUVWXYZ"[..cars], 0)
+}
+
+// The engine's Lead has room for 4, and faces sidings S1, S2 and so on, which have these rooms.
+pub fn fan_text(rooms: [Int]) -> Text {
+  sidings = List.filled_by(rooms.size, i => "siding S{i + 1} {rooms[i]} east of J\n")
+  "siding Lead 4 west of J\n{sidings.join("")}engine Lead\n"
+}
+
+pub fn fan(rooms: [Int]) -> Layout { layout_file.parse(fan_text(rooms)).layout }
+
 // A layout and a yard as a visitor sees them.
 pub fn railway_of(layout: Layout) -> Railway {
   ids = List.filled_by(layout.tracks.size, id => id)

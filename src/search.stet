@@ -1,7 +1,7 @@
 // Surveys a layout's starts one after another, for a deck of either kind, and decides when to stop.
 import random
 import ./layout { Layout }
-import ./parking { CarCount, is_start }
+import ./parking { CarCount, has_more_starts, is_every_start, is_start }
 import ./survey { Limits, Survey }
 import ./yard { Yard }
 
@@ -23,6 +23,7 @@ pub type Search {
   pub readonly was_cut_short: Bool = false,
 }
   claim every start in @first { is_start(@layout, @cars, start) }
+  claim has_more_starts(@layout, @cars, 10) or is_every_start(@layout, @cars, @first)
   claim every start in @further { is_start(@layout, @cars, start) }
 
 pub fn Search.new(layout: Layout, cars: CarCount, edit rng: random.Rng) -> Search {
@@ -52,6 +53,11 @@ pub fn Search.next(edit self, limits: Limits, has_enough: Bool) -> Survey? {
       and @tried.has(survey.start)
       and not (old @tried).has(survey.start)
       and every _, distance in survey.distances { distance <= limits.max_moves }
+  }
+
+  // With ten starts or fewer, the search isn't over until every one has been tried.
+  claim if result is none and not has_more_starts(@layout, @cars, 10) {
+    is_every_start(@layout, @cars, @tried.keys())
   }
 
   survey = Survey.explore(@layout, try @next_start(has_enough), limits)
