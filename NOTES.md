@@ -19,6 +19,7 @@ None.
 13. A car has the same color in every picture of a deck, and it's the one that the layout file gives, if it gives one.
 14. Colors never change which puzzles are dealt, their pars or their solutions.
 15. No picture shows more vehicles standing on a track than it has room for.
+16. With ten starts or fewer, no seed leaves one out.
 
 ## Other rules that a user would notice
 - A move is one run of the engine in one direction, so a trip into a siding and back is two.

@@ -71,7 +71,7 @@ fn rooms_for_cars(layout: Layout) -> List<Int> {
 // different puzzles are never the same one with its cars renamed.
 fn set_out(layout: Layout, cars: CarCount, share: [Int]) -> Yard {
   proved require is_share(rooms_for_cars(layout), cars, share)
-  claim is_start(layout, cars, result)
+  claim is_start(layout, cars, result) and has_share(layout, result, share)
 
   var rows = List.filled(layout.tracks.size, List<Vehicle>()), placed = 0
   rows[layout.home].push(engine)
@@ -169,6 +169,11 @@ pub fn random_starts(
 fn first_shares(rooms: [Int], cars: Int, most: Int) -> List<List<Int>> {
   proved require cars >= 0
   claim every share in result { is_share(rooms, cars, share) }
+  claim result.all_distinct(share => share)
+  claim result.size >= most or every share: List<Int> {
+    if is_share(rooms, cars, share) { result.has(share) }
+  }
+
   decreases rooms.size
 
   if most <= 0 or cars > rooms.sum() { return [] }
@@ -176,9 +181,26 @@ fn first_shares(rooms: [Int], cars: Int, most: Int) -> List<List<Int>> {
 
   var shares = List<List<Int>>()
   for count in 0..min(cars, rooms[0]) + 1 {
-    for rest in first_shares(rooms[1..], cars - count, most - shares.size) {
-      shares.push([count] + rest)
+    invariant every share in shares { is_share(rooms, cars, share) and share[0] < count }
+    invariant shares.all_distinct(share => share)
+    invariant shares.size >= most or every share: List<Int> {
+      if is_share(rooms, cars, share) and share[0] < count { shares.has(share) }
     }
+
+    rests = first_shares(rooms[1..], cars - count, most - shares.size)
+    found = rests.map(rest => [count] + rest)
+    prove every j, share in found { share[1..] == rests[j] }
+    prove found.all_distinct(share => share)
+    prove every share: List<Int> {
+      if shares.size + rests.size < most and is_share(rooms, cars, share) and share[0] == count {
+        found.has(share)
+      }
+    } by {
+      prove is_share(rooms[1..], cars - count, share[1..])
+      prove share == [count] + share[1..]
+    }
+
+    shares.append(found)
   }
 
   shares
@@ -187,6 +209,11 @@ fn first_shares(rooms: [Int], cars: Int, most: Int) -> List<List<Int>> {
 // Returns every start, or the first `most` of them.
 pub fn first_starts(layout: Layout, cars: CarCount, most: Size) -> List<Yard> {
   claim every start in result { is_start(layout, cars, start) }
+  claim if result.size < most {
+    is_every_start(layout, cars, result)
+  } else {
+    has_more_starts(layout, cars, most - 1)
+  }
 
   first_shares(rooms_for_cars(layout), cars, most).map(share => set_out(layout, cars, share))
 }

@@ -15,7 +15,7 @@ const max_further_starts = 1000
 pub type Search {
   pub readonly layout: Layout,
   pub readonly cars: CarCount,
-  // The starts that are tried however many puzzles have been found.
+  // The starts that are tried however many puzzles have been found. One may be here twice.
   first: List<Yard>,
   further: List<Yard>,
   pub readonly tried: Set<Yard> = Set(),
@@ -30,7 +30,12 @@ pub fn Search.new(layout: Layout, cars: CarCount, edit rng: random.Rng) -> Searc
   proved require cars <= layout.parking_room()
   claim result.layout == layout and result.cars == cars
 
-  first = parking.random_starts(layout, cars, starts_to_try, edit rng)
+  var first = parking.random_starts(layout, cars, starts_to_try, edit rng)
+
+  // Chance can miss an unlikely start, even where there are few enough to try them all.
+  listed = parking.first_starts(layout, cars, starts_to_try + 1)
+  if listed.size <= starts_to_try { first.append(listed) }
+
   Search { layout, cars, first, further: parking.first_starts(layout, cars, max_further_starts) }
 }
 
