@@ -809,3 +809,32 @@ test "no seed misses a small layout's hardest start" with scenarios {
     }
   })
 }
+
+test "a deck is dealt when the starts that have puzzles aren't the first in order" with scenarios {
+  with_tool(() => {
+    fan = samples.fan_text(List.filled(10, 5))
+    check_listed(
+      "track Main 2 from J to K\nsiding Neck 2 east of K\n{fan}",
+      "--max-moves 3{each("", " --seed 10")}",
+      List.filled(6, "par 3, with 1 reversal"),
+    )
+  })
+}
+
+test "a refusal with starts untried says so, suggests another seed, and saves nothing"
+    with scenarios {
+  with_tool(() => {
+    write_file("wide", samples.fan_text([5, 6, 7, 8, 9, 10, 11, 12, 13, 14]))
+    advice = "not every start was tried: try another --seed"
+    cut_short = "--max-positions ended the search, which had found 0 puzzles, and {advice}"
+    left_out = "(--min-moves leaves out any par below 2)"
+    (options, message) = each(
+      ("--max-moves 2", "found 0 puzzles, but {advice}"),
+      ("--max-moves 2 --graded --min-moves 2", "found 0 puzzles, but {advice} {left_out}"),
+      ("--max-positions 2", cut_short),
+      ("--max-positions 2 --graded --min-moves 2", "{cut_short} {left_out}"),
+    )
+    expect run_command("wide {options}") == refusal(1, message)
+    expect saved_sides(6) == []
+  })
+}
