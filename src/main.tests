@@ -838,3 +838,20 @@ test "a refusal with starts untried says so, suggests another seed, and saves no
     expect saved_sides(6) == []
   })
 }
+
+test "on any fan, a refusal blames the layout just if every start was tried" (seed: Int)
+    with scenarios {
+  with_tool(() => {
+    // Nine sidings have up to 1,287 starts, and a run tries ten and then 1,000 more.
+    var rng = random.new(seed)
+    rooms = List.filled_by(9, _ => rng.between(1, 6))
+    write_file("layout", samples.fan_text(rooms))
+    message = if samples.every_start(samples.fan(rooms), 5).size <= 1010 {
+      "found no puzzle: try other --cars, more room, or higher limits"
+    } else {
+      "found 0 puzzles, but not every start was tried: try another --seed"
+    }
+
+    expect run_command("layout --max-moves 0 --seed {seed}") == refusal(1, message)
+  })
+}

@@ -27,3 +27,29 @@ test "with ten starts or fewer, no seed leaves one out" (seed: Int, room: Room, 
     expect search.finish(has_enough: true).sorted() == every_start(layout, cars).sorted()
   }
 }
+
+fn further_starts(layout: Layout, cars: Int, seed: Int) -> List<List<Text>> {
+  var search = search_of(layout, cars, seed)
+  _ = search.finish(has_enough: true)
+  search.finish(has_enough: false)
+}
+
+fn portion_with(starts: [List<Text>], track: Int, cars: Int) -> F64 {
+  F64(starts.count(rows => rows[track].size == cars)) / F64(starts.size)
+}
+
+test "the further starts are a fair sample of them all, which the seed chooses" (seed: i32) {
+  var rng = random.new(seed)
+  layout = fan(List.filled_by(11, _ => rng.between(2, 9)))
+  (all, sample) = (every_start(layout, 5), further_starts(layout, 5, seed))
+
+  // Chance alone is off by less than 0.016 as a rule, and this allows six times that.
+  for track in 1..=11 {
+    for cars in 0..=5 {
+      expect (portion_with(sample, track, cars) - portion_with(all, track, cars)).abs() < 0.1
+    }
+  }
+
+  other = further_starts(layout, 5, Int(seed) + 1)
+  expect Set.of(sample).size == 1000 and Set.of(sample).intersection(Set.of(other)).size < 600
+}
