@@ -26,7 +26,7 @@ pub spec fn is_start(layout: Layout, cars: Int, yard: Yard) -> Bool {
 }
 
 // A share says how many of the cars stand on each track.
-spec fn is_share(rooms: [Int], cars: Int, share: [Int]) -> Bool {
+pub spec fn is_share(rooms: [Int], cars: Int, share: [Int]) -> Bool {
   share.size == rooms.size
     and share.sum() == cars
     and every id, count in share { 0 <= count <= rooms[id] }
@@ -56,7 +56,7 @@ pub spec fn has_more_starts(layout: Layout, cars: Int, count: Int) -> Bool {
 }
 
 // How many cars may start on each track.
-fn rooms_for_cars(layout: Layout) -> List<Int> {
+pub fn rooms_for_cars(layout: Layout) -> List<Int> {
   claim result.size == layout.tracks.size and result.sum() == layout.parking_room()
   claim every id, room in result {
     room == if id == layout.home { 0 } else { Int(layout.tracks[id].room) }
@@ -69,7 +69,7 @@ fn rooms_for_cars(layout: Layout) -> List<Int> {
 
 // The cars are lettered in order, which makes a start quick to set out. It also means that two
 // different puzzles are never the same one with its cars renamed.
-fn set_out(layout: Layout, cars: CarCount, share: [Int]) -> Yard {
+pub fn set_out(layout: Layout, cars: CarCount, share: [Int]) -> Yard {
   proved require is_share(rooms_for_cars(layout), cars, share)
   claim is_start(layout, cars, result) and has_share(layout, result, share)
 
