@@ -20,6 +20,7 @@ None.
 14. Colors never change which puzzles are dealt, their pars or their solutions.
 15. No picture shows more vehicles standing on a track than it has room for.
 16. With ten starts or fewer, no seed leaves one out.
+17. A refusal never suggests that the layout has too few puzzles unless every start was tried.
 
 ## Other rules that a user would notice
 - A move is one run of the engine in one direction, so a trip into a siding and back is two.
@@ -31,7 +32,8 @@ None.
 - The warnings come once every card is saved, and before the list, so a closed pipe doesn't lose them.
 - At the start, the cars are lettered in order, track by track as the layout file lists them, and from west to east.
 - A goal gives the track and the order of every car. Where a row stands along its track doesn't count.
-- Without `--graded`, puzzles come from up to 10 random starts, and the 40 farthest goals of each, or as many as there are cards. If those are too few, up to 1,000 other starts are tried, until there are enough. Most reversals wins, then highest par, then the goal that uses the fewest tracks. A start loses 2 reversals for each card that already has it.
+- Without `--graded`, puzzles come from up to 10 random starts, and the 40 farthest goals of each, or as many as there are cards. If those are too few, further starts are tried, until there are enough. Most reversals wins, then highest par, then the goal that uses the fewest tracks. A start loses 2 reversals for each card that already has it.
+- The seed draws each further start from all those that haven't been tried, each as likely as any other. The first ten are drawn a car at a time, so they favor the roomier tracks.
 - No two cards in a deck have the same start and goal. If too few puzzles are found, nothing is saved.
 - The same layout, options and seed give the same cards.
 - If `--max-positions` ends a search, the cards are still made, with a note on standard error. If it leaves too few puzzles, the refusal names that limit.

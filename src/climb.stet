@@ -79,25 +79,20 @@ fn find_next(candidates: [Candidate], slope: Slope, chosen: [Candidate]) -> Size
   })
 }
 
-// Takes a puzzle for each card in turn, and then puts them in order.
+// Takes a puzzle for each card in turn, and then puts them in order. There have to be as many
+// shapes as cards.
 fn choose(take candidates: List<Candidate>, cards: CardCount) -> List<Puzzle> {
   proved require every card in candidates {
     describes(card.shape, card.puzzle) and card.puzzle.layout == candidates[0].puzzle.layout
   }
 
-  claim never (fails Shortfall.no_room)
-  claim if succeeds {
-    result.size == cards and climbs(result) and has_no_twins(result)
-  }
-
-  claim if succeeds {
-    every puzzle in result {
-      any card in old candidates { card.puzzle == puzzle }
-    }
+  claim result.size == cards and climbs(result) and has_no_twins(result)
+  claim every puzzle in result {
+    any card in old candidates { card.puzzle == puzzle }
   }
 
   pars = candidates.map(candidate => candidate.puzzle.par())
-  (some(lowest), some(highest)) = (pars.min(), pars.max()) else fail Shortfall.too_few_puzzles(0)
+  (some(lowest), some(highest)) = (pars.min(), pars.max()) else panic("there are candidates")
   slope = Slope { lowest, highest, steps: cards - 1 }
 
   var chosen = List<Candidate>()
@@ -109,7 +104,7 @@ fn choose(take candidates: List<Candidate>, cards: CardCount) -> List<Puzzle> {
       every other in candidates { other.shape != card.shape }
     }
 
-    at = find_next(candidates, slope, chosen) else fail Shortfall.too_few_puzzles(chosen.size)
+    at = find_next(candidates, slope, chosen) else panic("there's a shape for every card")
     next = candidates[at]
     candidates.retain(other => other.shape != next.shape)
     chosen.push(next)
@@ -158,8 +153,8 @@ pub fn deal(layout: Layout, request: Request, min_moves: Int) -> Deck {
     candidates.append(found)
   }
 
-  was_cut_short = search.was_cut_short
-  if was_cut_short and shapes.size < request.cards { fail Shortfall.cut_short(shapes.size) }
+  if shapes.size < request.cards { fail Shortfall.after(search, shapes.size) }
 
-  Deck { puzzles: choose(candidates, request.cards), was_cut_short, is_graded: true }
+  puzzles = choose(candidates, request.cards)
+  Deck { puzzles, was_cut_short: search.was_cut_short, is_graded: true }
 }

@@ -20,7 +20,21 @@ const repeat_penalty = 2
 
 pub data Request { cars: CarCount, cards: CardCount, seed: Int, limits: Limits }
 pub data Deck { puzzles: List<Puzzle>, was_cut_short: Bool, is_graded: Bool = false }
-pub type Shortfall = no_room | too_few_puzzles(found: Int) | cut_short(found: Int)
+
+pub type Shortfall =
+  | no_room
+  | too_few_puzzles(found: Int)
+  | cut_short(found: Int)
+  | starts_untried(found: Int, was_cut_short: Bool)
+
+// Why a search that's over found too few puzzles.
+pub fn Shortfall.after(search: Search, found: Int) -> Shortfall {
+  // The layout is only blamed if nothing was left out.
+  claim (result is :too_few_puzzles(_)) == (search.has_tried_all() and not search.was_cut_short)
+
+  if not search.has_tried_all() { return :starts_untried(found, search.was_cut_short) }
+  if search.was_cut_short { :cut_short(found) } else { :too_few_puzzles(found) }
+}
 
 pub spec fn is_as_requested(layout: Layout, request: Request, puzzle: Puzzle) -> Bool {
   puzzle.layout == layout
@@ -91,13 +105,9 @@ fn merit(puzzle: Puzzle, chosen: [Puzzle]) -> (Int, Int, Int) {
 
 // Takes the best of the candidates, one card at a time.
 fn choose(take candidates: List<Puzzle>, cards: CardCount) -> List<Puzzle> {
-  proved require all_differ(candidates)
-  claim fails == ((old candidates).size < cards)
-  claim never (fails Shortfall.no_room)
-  claim if succeeds { result.size == cards and all_differ(result) }
-  claim if succeeds {
-    every puzzle in result { (old candidates).has(puzzle) }
-  }
+  proved require all_differ(candidates) and candidates.size >= cards
+  claim result.size == cards and all_differ(result)
+  claim every puzzle in result { (old candidates).has(puzzle) }
 
   var puzzles = List<Puzzle>()
   while puzzles.size < cards {
@@ -108,8 +118,7 @@ fn choose(take candidates: List<Puzzle>, cards: CardCount) -> List<Puzzle> {
 
     invariant every puzzle in candidates { (old candidates).has(puzzle) }
 
-    best = candidates.find_max_by(puzzle => merit(puzzle, puzzles))
-      else fail Shortfall.too_few_puzzles(puzzles.size)
+    best = candidates.find_max_by(puzzle => merit(puzzle, puzzles)) else never
     puzzles.push(candidates.remove(best))
   }
 
@@ -148,8 +157,7 @@ pub fn Deck.deal(layout: Layout, request: Request) -> Deck {
     candidates.append(found)
   }
 
-  was_cut_short = search.was_cut_short
-  if was_cut_short and candidates.size < request.cards { fail Shortfall.cut_short(candidates.size) }
+  if candidates.size < request.cards { fail Shortfall.after(search, candidates.size) }
 
-  Deck { puzzles: choose(candidates, request.cards), was_cut_short }
+  Deck { puzzles: choose(candidates, request.cards), was_cut_short: search.was_cut_short }
 }

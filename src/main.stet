@@ -61,6 +61,15 @@ fn explain(shortfall: Shortfall, layout: Layout) -> Text {
     :too_few_puzzles(0) => "found no puzzle: try other --cars, more room, or higher limits"
     :too_few_puzzles(found) =>
       "--cards is too high: found only {found.with_noun("puzzle", "puzzles")}"
+    :starts_untried(found, was_cut_short) => {
+      outcome: Text = if was_cut_short {
+        "{explain(:cut_short(found), layout)}, and"
+      } else {
+        "found {found.with_noun("puzzle", "puzzles")}, but"
+      }
+
+      "{outcome} not every start was tried: try another --seed"
+    }
   }
 }
 

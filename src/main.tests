@@ -855,3 +855,9 @@ test "on any fan, a refusal blames the layout just if every start was tried" (se
     expect run_command("layout --max-moves 0 --seed {seed}") == refusal(1, message)
   })
 }
+
+test "a refusal with starts untried says how many puzzles it found" {
+  expect explain(:starts_untried(1, false), samples.wharf())
+    == "found 1 puzzle, but not every start was tried: try another --seed"
+  expect explain(:starts_untried(4, true), samples.wharf()).contains("had found 4 puzzles, and not")
+}

@@ -2,13 +2,14 @@
 import random
 import ./layout { Layout }
 import ./parking { CarCount, has_more_starts, is_every_start, is_start }
+import ./pool { Pool }
 import ./survey { Limits, Survey }
 import ./yard { Yard }
 
 // How widely to look. More would find slightly harder puzzles, more slowly.
 const starts_to_try = 10
 
-// If those starts have too few puzzles, further ones are tried in turn. A large layout has
+// If those starts have too few puzzles, further ones are drawn at random. A large layout has
 // billions, so there has to be an end.
 const max_further_starts = 1000
 
@@ -17,14 +18,17 @@ pub type Search {
   pub readonly cars: CarCount,
   // The starts that are tried however many puzzles have been found. One may be here twice.
   first: List<Yard>,
-  further: List<Yard>,
+  untried: Pool,
+  // This draws the further starts, so their order depends on the seed and not on what's found.
+  rng: random.Rng,
+  further_starts: Int = 0,
   pub readonly tried: Set<Yard> = Set(),
   // Whether the limit on positions ended any survey.
   pub readonly was_cut_short: Bool = false,
 }
   claim every start in @first { is_start(@layout, @cars, start) }
   claim has_more_starts(@layout, @cars, 10) or is_every_start(@layout, @cars, @first)
-  claim every start in @further { is_start(@layout, @cars, start) }
+  claim @untried.layout == @layout and @untried.cars == @cars
 
 pub fn Search.new(layout: Layout, cars: CarCount, edit rng: random.Rng) -> Search {
   proved require cars <= layout.parking_room()
@@ -36,15 +40,22 @@ pub fn Search.new(layout: Layout, cars: CarCount, edit rng: random.Rng) -> Searc
   listed = parking.first_starts(layout, cars, starts_to_try + 1)
   if listed.size <= starts_to_try { first.append(listed) }
 
-  Search { layout, cars, first, further: parking.first_starts(layout, cars, max_further_starts) }
+  Search { layout, cars, first, untried: Pool(layout, cars), rng }
 }
 
-fn Search.next_start(self, has_enough: Bool) -> Yard? {
+pub fn Search.has_tried_all(self) -> Bool { @untried.size() == 0 }
+
+fn Search.next_start(edit self, has_enough: Bool) -> Yard? {
   claim if result is some(start) { is_start(@layout, @cars, start) and not @tried.has(start) }
 
   if @first.first_where(start => not @tried.has(start)) is some(start) { return start }
-  if has_enough { return none }
-  @further.first_where(start => not @tried.has(start))
+  if has_enough or @has_tried_all() or @further_starts >= max_further_starts { return none }
+
+  @further_starts += 1
+  index = @rng.below(@untried.size())
+  start = @untried.start_at(index)
+  if @tried.has(start) { panic("a start leaves the pool when it's tried") }
+  start
 }
 
 // Surveys another start, unless the search is over. `has_enough` says whether the earlier surveys
@@ -65,8 +76,10 @@ pub fn Search.next(edit self, limits: Limits, has_enough: Bool) -> Survey? {
     is_every_start(@layout, @cars, @tried.keys())
   }
 
-  survey = Survey.explore(@layout, try @next_start(has_enough), limits)
-  @tried.add(survey.start)
+  start = try @next_start(has_enough)
+  survey = Survey.explore(@layout, start, limits)
+  @tried.add(start)
+  @untried.remove(start)
   @was_cut_short = @was_cut_short or survey.was_cut_short
   survey
 }

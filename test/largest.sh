@@ -53,4 +53,4 @@ grep -q 'found only 1 puzzle' noted
 code=0
 "$PROGRAM" layout.txt --cars 26 --max-moves 1 2> noted || code=$?
 test "$code" -eq 1
-grep -q 'found no puzzle' noted
+grep -q 'found 0 puzzles, but not every start was tried' noted
