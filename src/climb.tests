@@ -148,3 +148,17 @@ test "on any layout, the deck is as the rules say, or there are too few puzzles"
     check_deck(layout, limited, min(min_moves, max_moves))
   }
 }
+
+type Sidings = Int where 1 <= it <= 7
+type SomeCars = Int where 1 <= it <= 10
+
+test "on any fan of two kinds of siding, a refusal has tried every start, since so few differ" (
+  seed: Int,
+  cars: SomeCars,
+  short: Sidings,
+  long: Sidings,
+) {
+  // These have up to a million starts, but under 500 once like tracks trade places.
+  layout = samples.fan(List.filled(short, 4) + List.filled(long, 9))
+  expect deal(layout, request(cars, 2, seed, max_moves: 0), 1) fails :too_few_puzzles(0)
+}

@@ -22,6 +22,7 @@ pub type Search {
   // This draws the further starts, so their order depends on the seed and not on what's found.
   rng: random.Rng,
   further_starts: Int = 0,
+  further_positions: Int = 0,
   pub readonly tried: Set<Yard> = Set(),
   // Whether the limit on positions ended any survey.
   pub readonly was_cut_short: Bool = false,
@@ -75,6 +76,19 @@ pub fn Search.next(edit self, limits: Limits, has_enough: Bool) -> Survey? {
   claim if result is none and not has_more_starts(@layout, @cars, 10) {
     is_every_start(@layout, @cars, @tried.keys())
   }
+
+  // No further start is begun once there have been 1,000, or they've explored ten million
+  // positions. The first starts don't count, and nothing else makes the search give up.
+  spec was_spent = old @further_starts >= 1000 or old @further_positions >= 10_000_000
+  claim if result is some(survey) and not @first.has(survey.start) {
+    not was_spent
+      and @further_starts == old @further_starts + 1
+      and @further_positions == old @further_positions + survey.distances.size
+  } else {
+    @further_starts == old @further_starts and @further_positions == old @further_positions
+  }
+
+  claim if result is none { has_enough or was_spent or @has_tried_all() }
 
   start = try @next_start(has_enough)
   survey = Survey.explore(@layout, start, limits)
