@@ -34,6 +34,7 @@ None.
 - A goal gives the track and the order of every car. Where a row stands along its track doesn't count.
 - Without `--graded`, puzzles come from up to 10 random starts, and the 40 farthest goals of each, or as many as there are cards. If those are too few, further starts are tried, until there are enough. Most reversals wins, then highest par, then the goal that uses the fewest tracks. A start loses 2 reversals for each card that already has it.
 - The seed draws each further start from all those that haven't been tried, each as likely as any other. The first ten are drawn a car at a time, so they favor the roomier tracks.
+- A further start that has been begun is searched to its end, even past the ten million positions. One that only counts as tried uses up neither limit.
 - No two cards in a deck have the same start and goal. If too few puzzles are found, nothing is saved.
 - The same layout, options and seed give the same cards.
 - If `--max-positions` ends a search, the cards are still made, with a note on standard error. If it leaves too few puzzles, the refusal names that limit.
@@ -51,7 +52,7 @@ None.
 - To keep rule 9 on any color, a car's letter is the usual near-black (#1d1d1b) if that has enough contrast, or else white if that has, or else pure black. The body's color is never adjusted.
 
 With `--graded`:
-- The same starts are tried, but every goal counts whose par is from `--min-moves` to `--max-moves`. Twins count once toward having enough.
+- The same first ten starts are tried, even if some differ only by like tracks, but every goal counts whose par is from `--min-moves` to `--max-moves`. Twins count once toward having enough.
 - If L and H are the lowest and highest pars found, card k of n aims at L + (H − L) × (k − 1) / (n − 1), unrounded. In that order, each takes a remaining puzzle whose par is nearest its aim, the lower par on a tie. Within that par, most reversals wins, then the start that the deck has used least. Starts that differ only by like tracks count as different starts there. The cards are then numbered by rising par, and then by rising reversals.
 - A start offers a random sample of its goals at each par: 40 that aren't twins, or as many as there are cards. So a par is never passed over while it has a puzzle left.
 - Tracks are alike if they have the same room and the same junctions on the same sides, and neither is the engine's. Two puzzles are twins if one's start and goal become the other's when like tracks trade places and the cars are relettered. Taking a puzzle rules out its twins.

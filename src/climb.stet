@@ -137,7 +137,8 @@ pub fn deal(layout: Layout, request: Request, min_moves: Int) -> Deck {
 
   // With a sample for every card, a par can't seem to run out while it still has puzzles.
   most = max(deck.goals_per_start, request.cards)
-  var rng = random.new(request.seed), search = Search(layout, request.cars, edit rng)
+  var rng = random.new(request.seed)
+  var search = Search(layout, request.cars, trades_tracks: true, edit rng)
   var candidates = List<Candidate>(), shapes = Set<Shape>()
   loop {
     invariant search.layout == layout and search.cars == request.cars

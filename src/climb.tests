@@ -3,6 +3,7 @@ import ./parking { CarCount }
 import ./samples { mill, position_of, railway_of, random_layout, wharf }
 import ./survey { Limits }
 import ./trades { Ends }
+import ./visitor { Position }
 
 fn request(cars: CarCount, cards: CardCount, seed: Int = 1, max_moves: Size = 24) -> Request {
   Request { cars, cards, seed, limits: Limits { max_moves, max_yards: 100_000 } }
@@ -53,18 +54,24 @@ test "twins count once toward having enough" {
 // A puzzle that a visitor found. `family` is the same for all its twins.
 data Known { ends: Ends, family: Ends, par: Int, reversals: Int }
 
+fn puzzles_from(start: Position, layout: Layout, request: Request, min_moves: Int) -> List<Known> {
+  all_trades = trades.all(layout)
+  var known = List<Known>()
+  for goal, (par, reversals) in railway_of(layout).best_scores(start, request.limits.max_moves) {
+    if par < min_moves or goal[layout.home] != "*" { continue }
+    ends = (start.rows, goal)
+    known.push(Known { ends, family: trades.first_twin(ends, all_trades), par, reversals })
+  }
+
+  known
+}
+
 // Every puzzle within the limits, from the starts that a deck has to try.
 fn every_puzzle(layout: Layout, request: Request, min_moves: Int) -> List<Known> {
   var rng = random.new(request.seed), known = List<Known>()
-  var search = Search(layout, request.cars, edit rng)
-  all_trades = trades.all(layout)
+  var search = Search(layout, request.cars, trades_tracks: true, edit rng)
   while search.next(request.limits, count_families(known) >= request.cards) is some(survey) {
-    start = position_of(survey.start)
-    for goal, (par, reversals) in railway_of(layout).best_scores(start, request.limits.max_moves) {
-      if par < min_moves or goal[layout.home] != "*" { continue }
-      ends = (start.rows, goal)
-      known.push(Known { ends, family: trades.first_twin(ends, all_trades), par, reversals })
-    }
+    known.append(puzzles_from(position_of(survey.start), layout, request, min_moves))
   }
 
   known
@@ -90,6 +97,11 @@ fn check_deck(layout: Layout, request: Request, min_moves: Int) {
   known = every_puzzle(layout, request, min_moves)
   if count_families(known) < request.cards {
     expect deal(layout, request, min_moves) fails :too_few_puzzles(count_families(known))
+
+    // The starts that only counted as tried have nothing more.
+    all = samples.every_start(layout, request.cars)
+      .flat_map(rows => puzzles_from(Position { rows }, layout, request, min_moves))
+    expect count_families(all) == count_families(known)
     return
   }
 

@@ -138,7 +138,7 @@ pub fn Deck.deal(layout: Layout, request: Request) -> Deck {
   if request.cars > layout.parking_room() { fail Shortfall.no_room }
 
   var rng = random.new(request.seed), candidates = List<Puzzle>()
-  var search = Search(layout, request.cars, edit rng)
+  var search = Search(layout, request.cars, trades_tracks: false, edit rng)
   loop {
     invariant search.layout == layout and search.cars == request.cars
 

@@ -12,6 +12,7 @@ const starts_to_try = 10
 // If those starts have too few puzzles, further ones are drawn at random. A large layout has
 // billions, so there has to be an end.
 const max_further_starts = 1000
+const max_further_positions = 10_000_000
 
 pub type Search {
   pub readonly layout: Layout,
@@ -31,7 +32,14 @@ pub type Search {
   claim has_more_starts(@layout, @cars, 10) or is_every_start(@layout, @cars, @first)
   claim @untried.layout == @layout and @untried.cars == @cars
 
-pub fn Search.new(layout: Layout, cars: CarCount, edit rng: random.Rng) -> Search {
+// With `trades_tracks`, a further start counts as tried if it's the same as a tried one once like
+// tracks trade places.
+pub fn Search.new(
+  layout: Layout,
+  cars: CarCount,
+  trades_tracks: Bool,
+  edit rng: random.Rng,
+) -> Search {
   proved require cars <= layout.parking_room()
   claim result.layout == layout and result.cars == cars
 
@@ -41,18 +49,21 @@ pub fn Search.new(layout: Layout, cars: CarCount, edit rng: random.Rng) -> Searc
   listed = parking.first_starts(layout, cars, starts_to_try + 1)
   if listed.size <= starts_to_try { first.append(listed) }
 
-  Search { layout, cars, first, untried: Pool(layout, cars), rng }
+  Search { layout, cars, first, untried: Pool(layout, cars, trades_tracks), rng }
 }
 
 pub fn Search.has_tried_all(self) -> Bool { @untried.size() == 0 }
+
+fn Search.is_spent(self) -> Bool {
+  @further_starts >= max_further_starts or @further_positions >= max_further_positions
+}
 
 fn Search.next_start(edit self, has_enough: Bool) -> Yard? {
   claim if result is some(start) { is_start(@layout, @cars, start) and not @tried.has(start) }
 
   if @first.first_where(start => not @tried.has(start)) is some(start) { return start }
-  if has_enough or @has_tried_all() or @further_starts >= max_further_starts { return none }
+  if has_enough or @has_tried_all() or @is_spent() { return none }
 
-  @further_starts += 1
   index = @rng.below(@untried.size())
   start = @untried.start_at(index)
   if @tried.has(start) { panic("a start leaves the pool when it's tried") }
@@ -95,5 +106,10 @@ pub fn Search.next(edit self, limits: Limits, has_enough: Bool) -> Survey? {
   @tried.add(start)
   @untried.remove(start)
   @was_cut_short = @was_cut_short or survey.was_cut_short
+  if not @first.has(start) {
+    @further_starts += 1
+    @further_positions += survey.distances.size
+  }
+
   survey
 }

@@ -3,9 +3,9 @@ import ./samples { every_start, fan, position_of }
 
 const no_moves = Limits { max_moves: 0, max_yards: 1 }
 
-fn search_of(layout: Layout, cars: Int, seed: Int) -> Search {
+fn search_of(layout: Layout, cars: Int, seed: Int, trades_tracks: Bool = false) -> Search {
   var rng = random.new(seed)
-  Search(layout, CarCount(cars), edit rng)
+  Search(layout, CarCount(cars), trades_tracks, edit rng)
 }
 
 // Returns the rows of each start that the search goes on to try.
@@ -18,12 +18,14 @@ fn Search.finish(edit self, has_enough: Bool) -> List<List<Text>> {
 type Cars = Int where 1 <= it <= 12
 
 test "with ten starts or fewer, no seed leaves one out" (seed: Int, room: Room, cars: Cars) {
+  trades_tracks = each(false, true)
+
   // Beside a long siding, the short ones are seldom filled by chance.
   for short in [[1, 1], [1, 4], [2, 2]] {
     layout = fan([short[0], room, short[1]])
     if cars > layout.parking_room() { continue }
 
-    var search = search_of(layout, cars, seed)
+    var search = search_of(layout, cars, seed, trades_tracks)
     expect search.finish(has_enough: true).sorted() == every_start(layout, cars).sorted()
   }
 }
@@ -52,4 +54,25 @@ test "the further starts are a fair sample of them all, which the seed chooses" 
 
   other = further_starts(layout, 5, Int(seed) + 1)
   expect Set.of(sample).size == 1000 and Set.of(sample).intersection(Set.of(other)).size < 600
+}
+
+test "no further start is begun once they've explored ten million positions" {
+  var search = search_of(fan([5, 6, 7, 8]), 5, 1, each(false, true))
+  expect search.finish(has_enough: true).size == 10 and search.further_positions == 0
+
+  // With no moves, each start has one position.
+  search.further_positions = 9_999_997
+  expect search.finish(has_enough: false).size == 3 and not search.has_tried_all()
+}
+
+test "the first ten starts are tried even if they're alike, and further ones aren't" {
+  var search = search_of(fan(List.filled(15, 3)), 1, 1, trades_tracks: true)
+  expect search.finish(has_enough: false).size == 10 and search.has_tried_all()
+}
+
+test "the rarest of a billion starts is reached" {
+  // There are 615 ways to split 20 into at most 15 parts, and only 15 starts have a single part.
+  var search = search_of(fan(List.filled(15, 20)), 20, 1, trades_tracks: true)
+  splits = search.finish(has_enough: false).map(rows => rows.map(row => row.size).sorted())
+  expect Set.of(splits).size == 615 and search.has_tried_all()
 }

@@ -18,6 +18,21 @@ spec fn are_alike(layout: Layout, first: Int, second: Int) -> Bool {
     and second != layout.home
 }
 
+// Returns a number for each track, which it shares with just the tracks that are like it.
+pub fn kinds_of_track(layout: Layout) -> List<Int> {
+  claim result.size == layout.tracks.size
+  claim every i in 0..result.size {
+    every j in 0..i { (result[i] == result[j]) == are_alike(layout, i, j) }
+  }
+
+  features = List.filled_by(layout.tracks.size, id => {
+    track = layout.tracks[id]
+    (id == layout.home, track.room, track.west, track.east)
+  })
+
+  features.map(each => Int(features.find(each) else never))
+}
+
 // A trade lists the place that each track goes to.
 spec fn is_trade(layout: Layout, places: [Int]) -> Bool {
   is_permutation(places, range_list(0, layout.tracks.size))
