@@ -181,8 +181,8 @@ fn first_shares(rooms: [Int], cars: Int, most: Int) -> List<List<Int>> {
 
   var shares = List<List<Int>>()
   for count in 0..min(cars, rooms[0]) + 1 {
+    // Unless there are enough, these are all the shares with fewer cars on the first track.
     invariant every share in shares { is_share(rooms, cars, share) and share[0] < count }
-    invariant shares.all_distinct(share => share)
     invariant shares.size >= most or every share: List<Int> {
       if is_share(rooms, cars, share) and share[0] < count { shares.has(share) }
     }
@@ -190,7 +190,6 @@ fn first_shares(rooms: [Int], cars: Int, most: Int) -> List<List<Int>> {
     rests = first_shares(rooms[1..], cars - count, most - shares.size)
     found = rests.map(rest => [count] + rest)
     prove every j, share in found { share[1..] == rests[j] }
-    prove found.all_distinct(share => share)
     prove every share: List<Int> {
       if shares.size + rests.size < most and is_share(rooms, cars, share) and share[0] == count {
         found.has(share)

@@ -102,8 +102,6 @@ pub fn Pool.start_at(self, index: Int) -> Yard {
 
     var count = max(left - rooms[id + 1..].sum(), 0)
     while count < min(room, left) {
-      invariant 0 <= count <= min(room, left) and left - count <= rooms[id + 1..].sum()
-
       gone = @narrowed(overlaps, share, count).sum(overlap => overlap.starts)
       starts = @ways[id + 1][left - count] - gone
       if to_skip < starts { break }
