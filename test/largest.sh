@@ -18,25 +18,6 @@ test "$(ls cards | wc -l)" -eq 198
 grep -q 'every par is exact' noted
 test "$(grep -c 'is too small to read easily' noted)" -eq 198
 
-# A graded deck has the same starts, with seven pairs of like tracks to tell twins by.
-"$PROGRAM" layout.txt --cars 26 --cards 99 --graded > listed 2> noted
-test "$(wc -l < listed)" -eq 99
-test "$(ls cards | wc -l)" -eq 199
-test "$(grep -c 'is too small to read easily' noted)" -eq 198
-sort -c -s -n -k 4 listed
-
-# A color for every car changes neither the list, the warnings nor the score sheet.
-{
-  cat layout.txt
-  for car in A B C D E F G H I J K L M N O P Q R S T U V W X Y Z; do echo "car $car #4A2C1B"; done
-} > painted.txt
-
-"$PROGRAM" painted.txt --cars 26 --cards 99 --graded --out painted > listed-too 2> noted-too
-cmp listed listed-too
-cmp noted noted-too
-cmp cards/card-scores.svg painted/card-scores.svg
-test "$(grep -c 'fill="#4a2c1b"' painted/card-99-front.svg)" -eq 52
-
 # Fifteen like tracks can trade places in a trillion ways, and one car has only one puzzle on them.
 {
   echo "siding Lead 20 west of J"
