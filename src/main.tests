@@ -2,6 +2,10 @@
 import random
 import server/scenarios { CommandResult, check_concurrent, read_file, run_command, write_file }
 import ./audit { Solved }
+import ./command/checks {
+  Few, MaxMoves, MaxYards, check_listed, checked_scores, refusal, saved_card, saved_cards,
+  saved_sides,
+}
 import ./layout { Room }
 import ./lettering
 import ./samples
@@ -11,10 +15,6 @@ import ./trades
 fn with_tool(scene: fn()) {
   files = [("wharf", samples.wharf_text.bytes), ("bad", "title Bad\nsiding A 0 west of P\n".bytes)]
   scenarios.run(main, autostart: false, files: files, scene)
-}
-
-fn refusal(exit_code: Int, message: Str) -> CommandResult {
-  CommandResult { exit_code, stderr: "shunt: {message}\n" }
 }
 
 test "saves the cards, and lists them" with scenarios {
@@ -31,18 +31,10 @@ test "saves the cards, and lists them" with scenarios {
   })
 }
 
-fn saved_card(title: Str, number: Int, is_graded: Bool = false) -> Solved {
-  front = read_file("cards/card-{number.zero_pad(2)}-front.svg") else panic("no front")
-  back = read_file("cards/card-{number.zero_pad(2)}-back.svg") else panic("no back")
-  audit.check_card(front, back, title, number, is_graded)
-}
-
-// Audits the saved cards, and expects that they're the deck that was asked for and was listed.
-fn check_saved_deck(layout_text: Str, request: Request, listed: Str) {
+// Expects that the saved cards are the plain deck that was asked for and was listed.
+fn check_plain_deck(layout_text: Str, request: Request, listed: Str) {
   layout = layout_file.parse(layout_text).layout
-  cards = List.filled_by(request.cards, i => saved_card(layout.title, i + 1))
-  lines = List.filled_by(cards.size, i => "card-{(i + 1).zero_pad(2)}: {cards[i].summary()}\n")
-  expect listed == lines.join("")
+  cards = saved_cards(layout.title, request.cards, listed)
   expect Set.of(cards.map(card => (card.start, card.goal))).size == request.cards
 
   for card in cards {
@@ -72,12 +64,9 @@ test "each saved back solves the front that's saved with it" with scenarios {
     request = Request { cars: 4, cards: 4, seed: 1, limits: Limits { max_moves: 14, max_yards } }
     result = run_for(text, request)
     expect result.exit_code == 0 and result.stderr.contains("--max-positions") == (max_yards == 100)
-    check_saved_deck(text, request, result.stdout)
+    check_plain_deck(text, request, result.stdout)
   })
 }
-
-const roomy_text: Str =
-  "siding Lead 3 east of P\nsiding Up 14 west of P\nsiding Down 14 west of P\nengine Lead"
 
 test "a deck can have all 26 cars" with scenarios {
   with_tool(() => {
@@ -88,14 +77,16 @@ test "a deck can have all 26 cars" with scenarios {
       limits: Limits { max_moves: 8, max_yards: 999 },
     }
 
-    check_saved_deck(roomy_text, request, run_for(roomy_text, request).stdout)
+    check_plain_deck(samples.roomy_text, request, run_for(samples.roomy_text, request).stdout)
   })
 }
 
 test "every car's letter stands out from its car, on a gray printout too" with scenarios {
   with_tool(() => {
-    (text, letters) =
-      each((samples.inglenook_text, "ABCDEFGHI"), (roomy_text, "ABCDEFGHIJKLMNOPQRSTUVWXYZ"))
+    (text, letters) = each(
+      (samples.inglenook_text, "ABCDEFGHI"),
+      (samples.roomy_text, "ABCDEFGHIJKLMNOPQRSTUVWXYZ"),
+    )
     write_file("layout", text)
     expect run_command("layout --cars {letters.size} --cards 1 --max-moves 4").exit_code == 0
     for side in ["front", "back"] {
@@ -105,10 +96,6 @@ test "every car's letter stands out from its car, on a gray printout too" with s
     }
   })
 }
-
-type Few = Int where 1 <= it <= 5
-type MaxMoves = Int where 0 <= it <= 12
-type MaxYards = Int where 0 <= it <= 200
 
 test "on any layout, the deck is as it was asked for, or nothing is saved" (
   seed: Int,
@@ -122,7 +109,7 @@ test "on any layout, the deck is as it was asked for, or nothing is saved" (
     request = Request { cars, cards, seed, limits: Limits { max_moves, max_yards } }
     result = run_for(text, request)
     if result.exit_code == 0 {
-      check_saved_deck(text, request, result.stdout)
+      check_plain_deck(text, request, result.stdout)
     } else {
       expect result.exit_code == 1 and read_file("cards/card-01-front.svg") is none
 
@@ -179,19 +166,6 @@ test "the same seed gives the same deck, and another seed another" with scenario
   })
 }
 
-// The name and the SVG of each saved side, in the cards' order, with a front before its back.
-fn saved_sides(cards: Int) -> List<(Text, Text)> {
-  var sides = List<(Text, Text)>()
-  for number in 1..=cards {
-    for side in ["front", "back"] {
-      name = "card-{number.zero_pad(2)}-{side}.svg"
-      if read_file("cards/{name}") is some(svg) { sides.push((name, svg)) }
-    }
-  }
-
-  sides
-}
-
 test "on any layout, the paper changes the size of the pages, and nothing that's on them" (
   seed: Int,
   cars: Few,
@@ -232,26 +206,10 @@ fn warnings_due(cards: Int) -> Text {
   small.map(((name, _)) => warning(name)).join("")
 }
 
-// Three tracks in line have this much room between them.
-type Length = Int where 3 <= it <= 60
-
-fn long_text(length: Length) -> Text {
-  """
-    siding Lead {(length + 2) / 3} west of A
-    track Main {(length + 1) / 3} from A to B
-    siding Goods {length / 3} east of B
-    siding Coal {length / 3} east of B
-    engine Lead
-    """
-}
-
 // Expects a run to list these cards, and to warn of just these sides, which are then measured.
-fn check_warned(layout_text: Str, options: Str, summaries: [Str], sides: [Str]) {
-  write_file("layout", layout_text)
-  stdout = List.filled_by(summaries.size, i => "card-0{i + 1}: {summaries[i]}\n").join("")
+fn check_warned(layout_text: Str, options: Str, summaries: [Text], sides: [Str]) {
   stderr = sides.map(side => warning("card-{side}.svg")).join("")
-  expect run_command("layout --cards {summaries.size} {options}")
-    == CommandResult { stdout, stderr }
+  check_listed(layout_text, "--cards {summaries.size} {options}", summaries, stderr)
   expect saved_sides(summaries.size).size == 2 * summaries.size
   expect warnings_due(summaries.size) == stderr
 }
@@ -298,14 +256,14 @@ test "a back can be too small on A4 too" with scenarios {
 
 test "as a layout grows, its front is too small first, and sooner on Letter" with scenarios {
   with_tool(() => {
-    summaries = ["par 4, with 3 reversals"]
+    summaries: List<Text> = ["par 4, with 3 reversals"]
     (paper, longest_front, longest_back) = each(("a4", 52, 54), ("letter", 49, 50))
     options = "--cars 1 --paper {paper}"
-    check_warned(long_text(longest_front), options, summaries, [])
-    check_warned(long_text(longest_front + 1), options, summaries, ["01-front"])
-    check_warned(long_text(longest_back), options, summaries, ["01-front"])
-    check_warned(long_text(longest_back + 1), options, summaries, ["01-front", "01-back"])
-    check_warned(long_text(60), options, summaries, ["01-front", "01-back"])
+    check_warned(samples.long_text(longest_front), options, summaries, [])
+    check_warned(samples.long_text(longest_front + 1), options, summaries, ["01-front"])
+    check_warned(samples.long_text(longest_back), options, summaries, ["01-front"])
+    check_warned(samples.long_text(longest_back + 1), options, summaries, ["01-front", "01-back"])
+    check_warned(samples.long_text(60), options, summaries, ["01-front", "01-back"])
   })
 }
 
@@ -326,7 +284,7 @@ test "on any layout and paper, a side is warned of exactly when its saved cars a
 
 test "a run that can't save every card warns of none" with scenarios {
   with_tool(() => {
-    write_file("layout", long_text(60))
+    write_file("layout", samples.long_text(60))
     write_file("cards/card-02-back.svg/in-the-way", "")
     result = run_command("layout --cars 1 --cards 2")
     expect result.exit_code == 3 and not result.stderr.contains("too small")
@@ -373,20 +331,6 @@ test "exits with 2 for a wrong layout or option" with scenarios {
       expect run_command("wharf {option}").exit_code == 2
     }
   })
-}
-
-const trio_text: Str = """
-  siding Lead 2 west of Gate
-  siding Coal 1 east of Gate
-  siding Oil 1 east of Gate
-  siding Milk 1 east of Gate
-  engine Lead
-  """
-
-fn check_listed(layout_text: Str, options: Str, summaries: [Str]) {
-  write_file("layout", layout_text)
-  stdout = List.filled_by(summaries.size, i => "card-0{i + 1}: {summaries[i]}\n").join("")
-  expect run_command("layout {options}") == CommandResult { stdout }
 }
 
 test "a graded deck climbs from easy to hard" with scenarios {
@@ -444,25 +388,9 @@ test "a graded card takes the nearest par that's left" with scenarios {
   })
 }
 
-// Expects any saved score sheet to agree with the saved cards, and returns how many it lists.
-fn checked_scores(title: Str) -> Int? {
-  svg = try read_file("cards/card-scores.svg")
-  rows = sheet.table_rows(svg).filter(row => not row.starts_with("Card"))
-  for index, row in rows {
-    card = saved_card(title, index + 1, is_graded: true)
-    expect row == "{index + 1}|{card.grade()}|{card.par()}||"
-  }
-
-  expect sheet.parse(svg).all("text")[0].text == title
-  rows.size
-}
-
-// Audits the saved cards, and expects that they're those that were listed, climb, and have no
-// twins.
+// Expects that the saved cards are those that were listed, climb, and have no twins.
 fn check_graded_deck(layout: Layout, count: Int, listed: Str) -> List<Solved> {
-  cards = List.filled_by(count, i => saved_card(layout.title, i + 1, is_graded: true))
-  lines = List.filled_by(count, i => "card-{(i + 1).zero_pad(2)}: {cards[i].graded_summary()}\n")
-  expect listed == lines.join("")
+  cards = saved_cards(layout.title, count, listed, is_graded: true)
   expect cards.map(card => (card.par(), card.reversals())).is_sorted()
 
   all = trades.all(layout)
@@ -507,7 +435,7 @@ test "a graded deck's sides are warned of as any others are" with scenarios {
 
 test "too few graded puzzles is exit 1, which names --min-moves if it was given" with scenarios {
   with_tool(() => {
-    write_file("trio", trio_text)
+    write_file("trio", samples.trio_text)
     too_few = "--cards is too high: found only 3 puzzles"
     expect run_command("trio --graded --cars 2 --cards 4") == refusal(1, too_few)
     expect run_command("trio --graded --cars 2 --cards 4 --min-moves 1")
@@ -703,7 +631,7 @@ test "all 26 cars can have any colors, and their letters still stand out" (seed:
     with scenarios {
   with_tool(() => {
     colors = random_colors(seed)
-    write_file("layout", car_lines(colors) + roomy_text)
+    write_file("layout", car_lines(colors) + samples.roomy_text)
     expect run_command("layout --cars 26 --cards 1 --max-moves 4").exit_code == 0
     check_colors(1, colors)
   })
@@ -711,7 +639,7 @@ test "all 26 cars can have any colors, and their letters still stand out" (seed:
 
 test "the usual colors repeat after eight cars, but a given one doesn't" with scenarios {
   with_tool(() => {
-    write_file("layout", "car A #000000\n{roomy_text}")
+    write_file("layout", "car A #000000\n{samples.roomy_text}")
     expect run_command("layout --cars 9 --cards 1 --max-moves 4").exit_code == 0
     check_colors(1, [
       "A #000000", "B #f7c948", "C #6db7ec", "D #8fd18a", "E #cf9fe8", "F #f9a8c8", "G #5fd4c8",
@@ -743,18 +671,9 @@ test "on any layout, colors change the cars' bodies and letters, and nothing els
   })
 }
 
-// Loop is drawn as long as Main, so it looks as if it could hold more than two.
-const loop_text: Str = """
-  siding Lead 4 west of A
-  track Main 8 from A to B
-  track Loop 2 from A to B
-  siding Neck 2 east of B
-  engine Lead
-  """
-
 test "a back shows which vehicles don't fit on a short track beside a long one" with scenarios {
   with_tool(() => {
-    check_listed(loop_text, "", [
+    check_listed(samples.loop_text, "", [
       "par 20, with 19 reversals",
       "par 22, with 17 reversals",
       "par 22, with 17 reversals",
@@ -773,7 +692,7 @@ test "a back shows which vehicles don't fit on a short track beside a long one" 
 
 test "a front allows the long tail that its par needs" with scenarios {
   with_tool(() => {
-    write_file("layout", loop_text)
+    write_file("layout", samples.loop_text)
     expect run_command("layout").exit_code == 0
     front = sheet.Sheet.read(read_file("cards/card-05-front.svg") else panic("no front"))
     expect front.words.join(" ").contains(
@@ -785,18 +704,9 @@ test "a front allows the long tail that its par needs" with scenarios {
   })
 }
 
-// Four cars have nine starts here, and the hardest leaves the longest siding empty.
-const nine_text: Str = """
-  siding A 2 west of J
-  siding B 2 west of K
-  siding C 6 east of K
-  track D 2 from J to K
-  engine D
-  """
-
 test "no seed misses a small layout's hardest start" with scenarios {
   with_tool(() => {
-    check_listed(nine_text, "--cars 4 --graded --cards 5", [
+    check_listed(samples.nine_text, "--cars 4 --graded --cards 5", [
       "Easy, par 5, with 4 reversals",
       "Easy, par 8, with 7 reversals",
       "Medium, par 11, with 9 reversals",
@@ -805,7 +715,9 @@ test "no seed misses a small layout's hardest start" with scenarios {
     ])
 
     for seed in 1..=12 {
-      check_listed(nine_text, "--cars 4 --cards 1 --seed {seed}", ["par 18, with 17 reversals"])
+      check_listed(samples.nine_text, "--cars 4 --cards 1 --seed {seed}", [
+        "par 18, with 17 reversals",
+      ])
     }
   })
 }

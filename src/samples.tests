@@ -18,6 +18,50 @@ pub fn wharf() -> Layout { layout_file.parse(wharf_text).layout }
 // Branch, Dairy, Platform, Loop, Mill and Neck, each with room for 2.
 pub fn mill() -> Layout { layout_file.parse(mill_text).layout }
 
+// This has room for all 26 cars.
+pub const roomy_text: Str =
+  "siding Lead 3 east of P\nsiding Up 14 west of P\nsiding Down 14 west of P\nengine Lead"
+
+// The three sidings are alike, so most of the puzzles here are twins.
+pub const trio_text: Str = """
+  siding Lead 2 west of Gate
+  siding Coal 1 east of Gate
+  siding Oil 1 east of Gate
+  siding Milk 1 east of Gate
+  engine Lead
+  """
+
+// Loop is drawn as long as Main, so it looks as if it could hold more than two.
+pub const loop_text: Str = """
+  siding Lead 4 west of A
+  track Main 8 from A to B
+  track Loop 2 from A to B
+  siding Neck 2 east of B
+  engine Lead
+  """
+
+// Four cars have nine starts here, and the hardest leaves the longest siding empty.
+pub const nine_text: Str = """
+  siding A 2 west of J
+  siding B 2 west of K
+  siding C 6 east of K
+  track D 2 from J to K
+  engine D
+  """
+
+// Three tracks in line have this much room between them.
+pub type Length = Int where 3 <= it <= 60
+
+pub fn long_text(length: Length) -> Text {
+  """
+    siding Lead {(length + 2) / 3} west of A
+    track Main {(length + 1) / 3} from A to B
+    siding Goods {length / 3} east of B
+    siding Coal {length / 3} east of B
+    engine Lead
+    """
+}
+
 // Reads a yard such as "*A|BC||D", which has the rows between bars, and a star for the engine.
 pub fn yard(text: Str) -> Yard {
   rows = text.split('|').map(row => copy row.bytes)
