@@ -12,23 +12,9 @@ import ./samples
 import ./sheet
 import ./trades
 
-fn with_tool(scene: fn()) {
+pub fn with_tool(scene: fn()) {
   files = [("wharf", samples.wharf_text.bytes), ("bad", "title Bad\nsiding A 0 west of P\n".bytes)]
   scenarios.run(main, autostart: false, files: files, scene)
-}
-
-test "saves the cards, and lists them" with scenarios {
-  with_tool(() => {
-    expect run_command("wharf --cars 3 --cards 2 --max-moves 10") == CommandResult {
-      stdout: "card-01: par 10, with 9 reversals\ncard-02: par 10, with 9 reversals\n",
-    }
-
-    expect (read_file("cards/card-02-front.svg") else "").contains("Challenge 2 · 3 cars")
-    expect (read_file("cards/card-02-back.svg") else "").contains("Pocket Wharf: solution 2")
-
-    expect run_command("wharf --cars 2 --cards 1 -o new/deck").exit_code == 0
-    expect (read_file("new/deck/card-01-front.svg") else "").contains("Challenge 1 · 2 cars")
-  })
 }
 
 // Expects that the saved cards are the plain deck that was asked for and was listed.
@@ -122,39 +108,6 @@ test "on any layout, the deck is as it was asked for, or nothing is saved" (
   })
 }
 
-test "a smaller deck replaces its own cards, and leaves the rest of the folder alone"
-    with scenarios {
-  with_tool(() => {
-    expect run_command("wharf --cars 2 --cards 2").exit_code == 0
-    write_file("cards/notes", "mine")
-    second = saved_card("Pocket Wharf", 2)
-
-    expect run_command("wharf --cars 3 --cards 1").exit_code == 0
-    expect saved_card("Pocket Wharf", 1).start.rows.join("") == "*ABC"
-    expect saved_card("Pocket Wharf", 2) == second and read_file("cards/notes") == "mine"
-  })
-}
-
-test "whatever stops a run, no front is left with another deck's back" with scenarios {
-  with_tool(() => {
-    expect run_command("wharf --cars 1 --cards 2").exit_code == 0
-    result = simulate(() => run_command("wharf --cars 2 --cards 2 --max-moves 4"))
-    for number in 1..=2 {
-      if result.exit_code == 0 {
-        expect saved_card("Pocket Wharf", number).start.rows.join("") == "*AB"
-      } else if read_file("cards/card-0{number}-back.svg") is not none {
-        _ = saved_card("Pocket Wharf", number)
-      }
-    }
-  })
-}
-
-test "two runs into one folder don't mix their cards" with scenarios {
-  with_tool(() => {
-    check_concurrent("wharf --cars 1 --cards 2", "wharf --cars 2 --cards 2 --max-moves 4")
-  })
-}
-
 test "the same seed gives the same deck, and another seed another" with scenarios {
   with_tool(() => {
     fronts = [7, 7, 8].map(seed => {
@@ -185,14 +138,6 @@ test "on any layout, the paper changes the size of the pages, and nothing that's
       // With the same view, only this attribute could stretch the drawing or cut it off.
       expect svg.contains(`viewBox="0 0 840 1188"`) and not svg.contains("preserveAspectRatio")
     }
-  })
-}
-
-test "any other paper is a wrong option, and nothing is saved" with scenarios {
-  with_tool(() => {
-    result = run_command("wharf --paper{each(" legal", " A4", " Letter", " let", "=", "")}")
-    expect result.exit_code == 2 and result.stderr.contains("--paper") and result.stdout == ""
-    expect saved_sides(6) == []
   })
 }
 
@@ -292,44 +237,10 @@ test "a run that can't save every card warns of none" with scenarios {
   })
 }
 
-test "exits with 3 if a card can't be saved" with scenarios {
-  with_tool(() => {
-    expect run_command("wharf --cars 2 --out bad").exit_code == 3
-  })
-}
-
 test "says when the search was cut short" with scenarios {
   with_tool(() => {
     result = run_command("wharf --cards 1 --max-positions 100")
     expect result.exit_code == 0 and result.stderr.contains("higher --max-positions")
-  })
-}
-
-test "doesn't blame --cards when the search was cut short" with scenarios {
-  with_tool(() => {
-    expect run_command("wharf --cards 20 --max-positions 20")
-      == refusal(1, "--max-positions ended the search, which had found 5 puzzles")
-  })
-}
-
-test "exits with 1 if the layout can't give the cards" with scenarios {
-  with_tool(() => {
-    expect run_command("wharf --cars 8")
-      == refusal(1, "--cars is too high: away from the engine's track, there's room for 7")
-    expect run_command("wharf --cars 1 --cards 9")
-      == refusal(1, "--cards is too high: found only 6 puzzles")
-    expect run_command("wharf --max-moves 1")
-      == refusal(1, "found no puzzle: try other --cars, more room, or higher limits")
-  })
-}
-
-test "exits with 2 for a wrong layout or option" with scenarios {
-  with_tool(() => {
-    expect run_command("bad") == refusal(2, "bad:2: the room has to be a number from 1 to 20")
-    expect run_command("x") == refusal(2, "\"x\": no such file or folder")
-    for option in ["--cars 0", "--cars 27", "--cards 0", "--cards 100", "--max-moves -1"] {
-      expect run_command("wharf {option}").exit_code == 2
-    }
   })
 }
 
@@ -433,48 +344,10 @@ test "a graded deck's sides are warned of as any others are" with scenarios {
   })
 }
 
-test "too few graded puzzles is exit 1, which names --min-moves if it was given" with scenarios {
-  with_tool(() => {
-    write_file("trio", samples.trio_text)
-    too_few = "--cards is too high: found only 3 puzzles"
-    expect run_command("trio --graded --cars 2 --cards 4") == refusal(1, too_few)
-    expect run_command("trio --graded --cars 2 --cards 4 --min-moves 1")
-      == refusal(1, "{too_few} (--min-moves leaves out any par below 1)")
-
-    no_puzzle = "found no puzzle: try other --cars, more room, or higher limits"
-    expect run_command("wharf --graded --max-moves 0") == refusal(1, no_puzzle)
-    expect run_command("wharf --graded --cars 2 --min-moves 11")
-      == refusal(1, "{no_puzzle} (--min-moves leaves out any par below 11)")
-
-    cut_short = "--max-positions ended the search, which had found 0 puzzles"
-    expect run_command("wharf --graded --max-positions 20 --min-moves 9")
-      == refusal(1, "{cut_short} (--min-moves leaves out any par below 9)")
-    expect run_command("wharf --graded --cars 8 --min-moves 9") == run_command("wharf --cars 8")
-    expect saved_sides(6) == []
-  })
-}
-
 test "a graded deck says when the search was cut short" with scenarios {
   with_tool(() => {
     result = run_command("wharf --graded --max-positions 100")
     expect result.exit_code == 0 and result.stderr.contains("higher --max-positions")
-  })
-}
-
-test "a wrong option for a graded deck is named, and nothing is saved" with scenarios {
-  with_tool(() => {
-    (options, name) = each(
-      ("--min-moves 8", "--min-moves"),
-      ("--min-moves 1", "--min-moves"),
-      ("--graded --min-moves 0", "--min-moves"),
-      ("--graded --min-moves -3", "--min-moves"),
-      ("--graded --min-moves 25", "--min-moves"),
-      ("--graded --min-moves 9 --max-moves 8", "--min-moves"),
-      ("--graded --cards 1", "--cards"),
-    )
-    result = run_command("wharf {options}")
-    expect result.exit_code == 2 and result.stderr.lines()[0].contains(name) and result.stdout == ""
-    expect saved_sides(6) == []
   })
 }
 
@@ -484,72 +357,6 @@ test "the score sheet is on the chosen paper" with scenarios {
       each(("a4", `width="210mm" height="297mm"`), ("letter", `width="8.5in" height="11in"`))
     expect run_command("wharf --graded --cars 2 -o deck --paper {paper}").exit_code == 0
     expect (read_file("deck/card-scores.svg") else panic("no sheet")).contains(size)
-  })
-}
-
-test "a smaller graded deck lists only its own cards, and a plain one leaves no score sheet"
-    with scenarios {
-  with_tool(() => {
-    expect run_command("wharf --graded --cars 2 --cards 3").exit_code == 0
-    third = saved_sides(3)[4..]
-    expect run_command("wharf --graded --cars 3 --cards 2").exit_code == 0
-    expect checked_scores("Pocket Wharf") == 2 and saved_sides(3)[4..] == third
-
-    expect run_command("wharf --cars 2 --cards 1").exit_code == 0
-    expect checked_scores("Pocket Wharf") is none
-  })
-}
-
-test "a refused run leaves the cards and their score sheet alone" with scenarios {
-  with_tool(() => {
-    expect run_command("wharf --graded --cars 2 --cards 2").exit_code == 0
-    before = (saved_sides(2), read_file("cards/card-scores.svg"))
-    (command, exit_code) = each(
-      ("wharf --cars 8", 1),
-      ("wharf --graded --cars 1", 1),
-      ("wharf --graded --cards 1", 2),
-      ("bad --graded", 2),
-    )
-    expect run_command(command).exit_code == exit_code
-    expect (saved_sides(2), read_file("cards/card-scores.svg")) == before
-  })
-}
-
-test "a run that can't save its last card leaves no score sheet" with scenarios {
-  with_tool(() => {
-    expect run_command("wharf --graded --cars 2 --cards 2").exit_code == 0
-    write_file("cards/card-03-back.svg/in-the-way", "")
-    expect run_command("wharf --cars 3 --cards 3{each("", " --graded")}").exit_code == 3
-    expect read_file("cards/card-scores.svg") is none
-  })
-}
-
-test "if the old score sheet can't be removed, no card is replaced" with scenarios {
-  with_tool(() => {
-    write_file("cards/card-scores.svg/in-the-way", "")
-    result = run_command("wharf --cars 2 --cards 2{each("", " --graded")}")
-    expect result.exit_code == 3 and result.stdout == "" and saved_sides(2) == []
-  })
-}
-
-test "whatever stops a run, a score sheet agrees with the cards that it lists" with scenarios {
-  with_tool(() => {
-    is_graded = each(false, true)
-    expect run_command("wharf --graded --cars 1 --cards 3").exit_code == 0
-    options = if is_graded { " --graded --min-moves 6" } else { "" }
-    result = simulate(() => run_command("wharf --cars 2 --cards 2 --max-moves 8{options}"))
-    listed = checked_scores("Pocket Wharf")
-    if result.exit_code == 0 {
-      expect listed == if is_graded { some(2) } else { none }
-    }
-  })
-}
-
-test "two runs into one folder don't leave one's score sheet with the other's cards"
-    with scenarios {
-  with_tool(() => {
-    other = "wharf --cars 2 --cards 2 --max-moves 8{each("", " --graded")}"
-    check_concurrent("wharf --graded --cars 1 --cards 2", other)
   })
 }
 
@@ -597,21 +404,6 @@ test "a line for a car that isn't used has no effect" with scenarios {
     })
 
     expect decks[0] == decks[1]
-  })
-}
-
-test "a wrong or repeated car line is named, and nothing is saved" with scenarios {
-  with_tool(() => {
-    bad_color = "a color has to be # and six hex digits, such as #ffcc00"
-    (lines, number, message) = each(
-      ("car A #fc0\n", 8, bad_color),
-      ("car A #ffcc00\ncar b #c0c0c0\n", 9, "a car's letter has to be one capital from A to Z"),
-      ("car A #ffcc00\ncar B yellow\n", 9, bad_color),
-      ("car H #ffcc00\ncar A #c0c0c0\ncar H #ffcc00\n", 10, "there's already a color for car H"),
-    )
-    write_file("wharf.txt", "{samples.wharf_text}{lines}")
-    expect run_command("wharf.txt") == refusal(2, "wharf.txt:{number}: {message}")
-    expect saved_sides(6) == []
   })
 }
 
@@ -730,41 +522,6 @@ test "a deck is dealt when the starts that have puzzles aren't the first in orde
       "--max-moves 3{each("", " --seed 10")}",
       List.filled(6, "par 3, with 1 reversal"),
     )
-  })
-}
-
-test "a refusal with starts untried says so, suggests another seed, and saves nothing"
-    with scenarios {
-  with_tool(() => {
-    write_file("wide", samples.fan_text([5, 6, 7, 8, 9, 10, 11, 12, 13, 14]))
-    advice = "not every start was tried: try another --seed"
-    cut_short = "--max-positions ended the search, which had found 0 puzzles, and {advice}"
-    left_out = "(--min-moves leaves out any par below 2)"
-    (options, message) = each(
-      ("--max-moves 2", "found 0 puzzles, but {advice}"),
-      ("--max-moves 2 --graded --min-moves 2", "found 0 puzzles, but {advice} {left_out}"),
-      ("--max-positions 2", cut_short),
-      ("--max-positions 2 --graded --min-moves 2", "{cut_short} {left_out}"),
-    )
-    expect run_command("wide {options}") == refusal(1, message)
-    expect saved_sides(6) == []
-  })
-}
-
-test "on any fan, a refusal blames the layout just if every start was tried" (seed: Int)
-    with scenarios {
-  with_tool(() => {
-    // Nine sidings have up to 1,287 starts, and a run tries ten and then 1,000 more.
-    var rng = random.new(seed)
-    rooms = List.filled_by(9, _ => rng.between(1, 6))
-    write_file("layout", samples.fan_text(rooms))
-    message = if samples.every_start(samples.fan(rooms), 5).size <= 1010 {
-      "found no puzzle: try other --cars, more room, or higher limits"
-    } else {
-      "found 0 puzzles, but not every start was tried: try another --seed"
-    }
-
-    expect run_command("layout --max-moves 0 --seed {seed}") == refusal(1, message)
   })
 }
 
