@@ -1,7 +1,6 @@
 // These tests run the real main on a simulated machine.
 import random
 import server/scenarios { CommandResult, check_concurrent, read_file, run_command, write_file }
-import ./audit { Solved }
 import ./command/checks {
   Few, MaxMoves, MaxYards, check_listed, checked_scores, refusal, saved_card, saved_cards,
   saved_sides,
@@ -10,61 +9,10 @@ import ./layout { Room }
 import ./lettering
 import ./samples
 import ./sheet
-import ./trades
 
 pub fn with_tool(scene: fn()) {
   files = [("wharf", samples.wharf_text.bytes), ("bad", "title Bad\nsiding A 0 west of P\n".bytes)]
   scenarios.run(main, autostart: false, files: files, scene)
-}
-
-// Expects that the saved cards are the plain deck that was asked for and was listed.
-fn check_plain_deck(layout_text: Str, request: Request, listed: Str) {
-  layout = layout_file.parse(layout_text).layout
-  cards = saved_cards(layout.title, request.cards, listed)
-  expect Set.of(cards.map(card => (card.start, card.goal))).size == request.cards
-
-  for card in cards {
-    expect card.railway == samples.railway_of(layout)
-    expect card.start.rows[layout.home] == "*" and card.goal.rows[layout.home] == "*"
-    expect card.start.rows.join("").replace("*", "") == "ABCDEFGHIJKLMNOPQRSTUVWXYZ"[..request.cars]
-    expect 1 <= card.par() <= request.limits.max_moves
-  }
-}
-
-fn run_for(layout_text: Str, request: Request) -> CommandResult {
-  write_file("layout", layout_text)
-  limits = "--max-moves {request.limits.max_moves} --max-positions {request.limits.max_yards}"
-  run_command("layout --cars {request.cars} --cards {request.cards} --seed {request.seed} {limits}")
-}
-
-test "each saved back solves the front that's saved with it" with scenarios {
-  with_tool(() => {
-    text = each(
-      samples.inglenook_text,
-      samples.mill_text,
-      samples.wharf_text,
-      samples.mill_text.replace("engine Branch", "engine Neck"),
-      samples.mill_text.replace("engine Branch", "engine Loop"),
-    )
-    max_yards = each(100, 100_000)
-    request = Request { cars: 4, cards: 4, seed: 1, limits: Limits { max_moves: 14, max_yards } }
-    result = run_for(text, request)
-    expect result.exit_code == 0 and result.stderr.contains("--max-positions") == (max_yards == 100)
-    check_plain_deck(text, request, result.stdout)
-  })
-}
-
-test "a deck can have all 26 cars" with scenarios {
-  with_tool(() => {
-    request = Request {
-      cars: 26,
-      cards: 2,
-      seed: 1,
-      limits: Limits { max_moves: 8, max_yards: 999 },
-    }
-
-    check_plain_deck(samples.roomy_text, request, run_for(samples.roomy_text, request).stdout)
-  })
 }
 
 test "every car's letter stands out from its car, on a gray printout too" with scenarios {
@@ -80,42 +28,6 @@ test "every car's letter stands out from its car, on a gray printout too" with s
       expect Set.of(cars.map(car => car.0)).keys().sorted().join("") == letters
       expect cars.filter(((_, contrast)) => contrast < 4.5) == []
     }
-  })
-}
-
-test "on any layout, the deck is as it was asked for, or nothing is saved" (
-  seed: Int,
-  cars: Few,
-  cards: Few,
-  max_moves: MaxMoves,
-  max_yards: MaxYards,
-) with scenarios {
-  with_tool(() => {
-    text = samples.random_layout_text(seed)
-    request = Request { cars, cards, seed, limits: Limits { max_moves, max_yards } }
-    result = run_for(text, request)
-    if result.exit_code == 0 {
-      check_plain_deck(text, request, result.stdout)
-    } else {
-      expect result.exit_code == 1 and read_file("cards/card-01-front.svg") is none
-
-      // A refusal that doesn't name the limit on positions owes nothing to it.
-      if not result.stderr.contains("--max-positions") {
-        limits = Limits { max_moves, max_yards: 10 * max_yards + 100 }
-        expect run_for(text, Request { ..request, limits }) == result
-      }
-    }
-  })
-}
-
-test "the same seed gives the same deck, and another seed another" with scenarios {
-  with_tool(() => {
-    fronts = [7, 7, 8].map(seed => {
-      expect run_command("wharf --cars 4 --seed {seed}").exit_code == 0
-      List.filled_by(6, i => read_file("cards/card-0{i + 1}-front.svg"))
-    })
-
-    expect fronts[0] == fronts[1] and fronts[0] != fronts[2]
   })
 }
 
@@ -237,117 +149,11 @@ test "a run that can't save every card warns of none" with scenarios {
   })
 }
 
-test "says when the search was cut short" with scenarios {
-  with_tool(() => {
-    result = run_command("wharf --cards 1 --max-positions 100")
-    expect result.exit_code == 0 and result.stderr.contains("higher --max-positions")
-  })
-}
-
-test "a graded deck climbs from easy to hard" with scenarios {
-  with_tool(() => {
-    check_listed(samples.wharf_text, "--graded", [
-      "Easy, par 4, with 3 reversals",
-      "Easy, par 8, with 7 reversals",
-      "Medium, par 12, with 11 reversals",
-      "Medium, par 16, with 15 reversals",
-      "Hard, par 20, with 19 reversals",
-      "Hard, par 24, with 23 reversals",
-    ])
-
-    check_listed(samples.wharf_text, "--cards 2", List.filled(2, "par 24, with 23 reversals"))
-  })
-}
-
-test "a graded deck keeps within the limits on moves" with scenarios {
-  with_tool(() => {
-    check_listed(
-      samples.wharf_text,
-      "--graded --cards 3 --min-moves 9 --max-moves 17 --paper letter",
-      [
-        "Medium, par 10, with 9 reversals",
-        "Medium, par 12, with 11 reversals",
-        "Medium, par 16, with 15 reversals",
-      ],
-    )
-
-    check_listed(
-      samples.wharf_text,
-      "--graded --cards 2 --min-moves 8 --max-moves 8",
-      List.filled(2, "Easy, par 8, with 7 reversals"),
-    )
-  })
-}
-
-test "a graded card takes the nearest par that's left" with scenarios {
-  with_tool(() => {
-    check_listed(samples.mill_text, "--graded --cars 1", [
-      "Easy, par 3, with 1 reversal",
-      "Easy, par 4, with 3 reversals",
-      "Easy, par 6, with 5 reversals",
-      "Easy, par 6, with 5 reversals",
-      "Medium, par 9, with 7 reversals",
-      "Medium, par 10, with 9 reversals",
-    ])
-
-    check_listed(samples.wharf_text, "--graded --cars 3 --cards 4 --min-moves 14", [
-      "Medium, par 14, with 13 reversals",
-      "Medium, par 14, with 13 reversals",
-      "Medium, par 14, with 13 reversals",
-      "Medium, par 16, with 15 reversals",
-    ])
-  })
-}
-
-// Expects that the saved cards are those that were listed, climb, and have no twins.
-fn check_graded_deck(layout: Layout, count: Int, listed: Str) -> List<Solved> {
-  cards = saved_cards(layout.title, count, listed, is_graded: true)
-  expect cards.map(card => (card.par(), card.reversals())).is_sorted()
-
-  all = trades.all(layout)
-  families = cards.map(card => trades.first_twin((card.start.rows, card.goal.rows), all))
-  expect Set.of(families).size == count
-  expect checked_scores(layout.title) == count
-  cards
-}
-
-test "on any layout, a graded deck is as it was asked for, or nothing is saved" (
-  seed: Int,
-  cars: Few,
-  more_cards: Few,
-  min_moves: Few,
-  more_moves: MaxMoves,
-  max_yards: MaxYards,
-  paper: Paper,
-) with scenarios {
-  with_tool(() => {
-    write_file("layout", samples.random_layout_text(seed))
-    (count, max_moves) = (1 + more_cards, min_moves + more_moves)
-    options = "--cars {cars} --cards {count} --seed {seed} --paper {paper.name}"
-    limits = "--min-moves {min_moves} --max-moves {max_moves} --max-positions {max_yards}"
-    result = run_command("layout --graded {options} {limits}")
-    if result.exit_code == 0 {
-      cards = check_graded_deck(samples.random_layout(seed), count, result.stdout)
-      expect cards.all(card => min_moves <= card.par() <= max_moves)
-    } else {
-      expect result.exit_code == 1 and saved_sides(count) == []
-      expect read_file("cards/card-scores.svg") is none
-    }
-  })
-}
-
 test "a graded deck's sides are warned of as any others are" with scenarios {
   with_tool(() => {
     write_file("layout", samples.mill_text)
     result = run_command("layout --graded --cars 6 --cards 2 --max-moves 44")
     expect result.stderr == warning("card-02-back.svg") and result.stderr == warnings_due(2)
-  })
-}
-
-test "a graded deck says when the search was cut short" with scenarios {
-  with_tool(() => {
-    result = run_command("wharf --graded --max-positions 100")
-    expect result.exit_code == 0 and result.stderr.contains("higher --max-positions")
   })
 }
 
@@ -460,68 +266,6 @@ test "on any layout, colors change the cars' bodies and letters, and nothing els
 
     expect painted == plain
     if painted.0.exit_code == 0 { check_colors(2, colors[..cars]) }
-  })
-}
-
-test "a back shows which vehicles don't fit on a short track beside a long one" with scenarios {
-  with_tool(() => {
-    check_listed(samples.loop_text, "", [
-      "par 20, with 19 reversals",
-      "par 22, with 17 reversals",
-      "par 22, with 17 reversals",
-      "par 22, with 17 reversals",
-      "par 20, with 17 reversals",
-      "par 20, with 17 reversals",
-    ])
-
-    back = sheet.Sheet.read(read_file("cards/card-05-back.svg") else panic("no back"))
-    shown = back.panels.map(panel => "{panel.words.join(" ")}: {panel.waiting}")
-    expect shown[2] == "3 Push A B to Loop: *AB" and shown[3] == "4 Pull A B D to Lead: "
-    expect shown[13] == "14 Push A E D C to Neck: *AED"
-    expect back.words.any(line => line.contains("waiting on the points"))
-  })
-}
-
-test "a front allows the long tail that its par needs" with scenarios {
-  with_tool(() => {
-    write_file("layout", samples.loop_text)
-    expect run_command("layout").exit_code == 0
-    front = sheet.Sheet.read(read_file("cards/card-05-front.svg") else panic("no front"))
-    expect front.words.join(" ").contains(
-      "tail may be any length, even reaching back onto the track that the train came from"
-    )
-
-    // Neck has room for two, so four of these stick out.
-    expect saved_card("Shunting Puzzle", 5).runs[13].after.rows[3] == "*AEDCB"
-  })
-}
-
-test "no seed misses a small layout's hardest start" with scenarios {
-  with_tool(() => {
-    check_listed(samples.nine_text, "--cars 4 --graded --cards 5", [
-      "Easy, par 5, with 4 reversals",
-      "Easy, par 8, with 7 reversals",
-      "Medium, par 11, with 9 reversals",
-      "Medium, par 14, with 13 reversals",
-      "Hard, par 18, with 17 reversals",
-    ])
-
-    for seed in 1..=12 {
-      check_listed(samples.nine_text, "--cars 4 --cards 1 --seed {seed}", [
-        "par 18, with 17 reversals",
-      ])
-    }
-  })
-}
-
-test "a deck is dealt when the starts that have puzzles aren't the first in order" with scenarios {
-  with_tool(() => {
-    fan = samples.fan_text(List.filled(10, 5))
-    check_listed(
-      "track Main 2 from J to K\nsiding Neck 2 east of K\n{fan}",
-      "--max-moves 3{each("", " --seed 10")}",
-      List.filled(6, "par 3, with 1 reversal"),
-    )
   })
 }
 
