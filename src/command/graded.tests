@@ -75,6 +75,17 @@ test "a graded card takes the nearest par that's left" with scenarios {
   })
 }
 
+test "a graded deck can come from a file with a byte order mark, CR LF and a tab" with scenarios {
+  with_tool(() => {
+    text = samples.mill_text.replace("engine Branch", "engine\tNeck").replace("\n", "\r\n")
+    check_listed("\u{feff}{text}", "--graded --cars 1 --cards 3", [
+      "Easy, par 3, with 1 reversal",
+      "Easy, par 6, with 5 reversals",
+      "Medium, par 10, with 9 reversals",
+    ])
+  })
+}
+
 test "on any layout, a graded deck is as it was asked for, or nothing is saved" (
   seed: Int,
   cars: Few,

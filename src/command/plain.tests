@@ -5,7 +5,7 @@ import ../layout_file
 import ../main { with_tool }
 import ../samples
 import ../survey { Limits }
-import ./checks { Few, MaxMoves, MaxYards, saved_cards }
+import ./checks { Few, MaxMoves, MaxYards, check_listed, saved_cards }
 
 fn run_for(layout_text: Str, request: Request) -> CommandResult {
   write_file("layout", layout_text)
@@ -41,6 +41,17 @@ test "each saved back solves the front that's saved with it" with scenarios {
     result = run_for(text, request)
     expect result.exit_code == 0 and result.stderr.contains("--max-positions") == (max_yards == 100)
     check_plain_deck(text, request, result.stdout)
+  })
+}
+
+test "a higher --max-moves gives harder cards" with scenarios {
+  with_tool(() => {
+    check_listed(samples.mill_text, "--cars 4 --cards 4 --max-moves 40 --seed 7", [
+      "par 40, with 39 reversals",
+      "par 40, with 39 reversals",
+      "par 40, with 39 reversals",
+      "par 40, with 37 reversals",
+    ])
   })
 }
 
@@ -97,5 +108,6 @@ test "says when the search was cut short" with scenarios {
   with_tool(() => {
     result = run_command("wharf --cards 1 --max-positions 100")
     expect result.exit_code == 0 and result.stderr.contains("higher --max-positions")
+    expect result.stdout == "card-01: par 6, with 5 reversals\n"
   })
 }

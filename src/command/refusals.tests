@@ -16,6 +16,17 @@ test "exits with 2 for a wrong layout or option" with scenarios {
   })
 }
 
+test "a misspelled junction is refused, with its line" with scenarios {
+  with_tool(() => {
+    write_file(
+      "wharf.txt",
+      samples.wharf_text.replace("Shed 2 east of Gate", "Shed 2 east of Gait"),
+    )
+    result = run_command("wharf.txt")
+    expect result.exit_code == 2 and result.stderr.contains("wharf.txt:6") and result.stdout == ""
+  })
+}
+
 test "any other paper is a wrong option, and nothing is saved" with scenarios {
   with_tool(() => {
     result = run_command("wharf --paper{each(" legal", " A4", " Letter", " let", "=", "")}")
@@ -71,6 +82,8 @@ test "doesn't blame --cards when the search was cut short" with scenarios {
   with_tool(() => {
     expect run_command("wharf --cards 20 --max-positions 20")
       == refusal(1, "--max-positions ended the search, which had found 5 puzzles")
+    expect run_command("wharf --max-positions 2")
+      == refusal(1, "--max-positions ended the search, which had found 0 puzzles")
   })
 }
 

@@ -1,7 +1,8 @@
 // What a run leaves in its folder, even if it fails, is killed or meets another run.
 import server/scenarios { CommandResult, check_concurrent, read_file, run_command, write_file }
 import ../main { with_tool }
-import ./checks { checked_scores, saved_card, saved_sides }
+import ../samples
+import ./checks { check_listed, checked_scores, saved_card, saved_sides }
 
 test "saves the cards, and lists them" with scenarios {
   with_tool(() => {
@@ -14,6 +15,18 @@ test "saves the cards, and lists them" with scenarios {
 
     expect run_command("wharf --cars 2 --cards 1 -o new/deck").exit_code == 0
     expect (read_file("new/deck/card-01-front.svg") else "").contains("Challenge 1 · 2 cars")
+  })
+}
+
+test "makes the folder that --out names, and saves both sides of each card there" with scenarios {
+  with_tool(() => {
+    summaries = List<Text>.filled(6, "par 4, with 3 reversals")
+    check_listed(samples.wharf_text, "--cars 1 --out open/house", summaries)
+    for number in 1..=6 {
+      for side in ["front", "back"] {
+        expect read_file("open/house/card-0{number}-{side}.svg") is not none
+      }
+    }
   })
 }
 
@@ -45,7 +58,8 @@ test "a smaller graded deck lists only its own cards, and a plain one leaves no 
 
 test "exits with 3 if a card can't be saved" with scenarios {
   with_tool(() => {
-    expect run_command("wharf --cars 2 --out bad").exit_code == 3
+    result = run_command("wharf --cars 2 --out bad")
+    expect result.exit_code == 3 and result.stderr.contains("bad") and result.stdout == ""
   })
 }
 
