@@ -9,7 +9,7 @@ import ./survey { Limits, Survey }
 import ./color
 
 fn card_for(layout: Layout, start: Str, goal: Str) -> Card {
-  survey = Survey.explore(layout, yard(start), Limits { max_moves: 30, max_yards: 100_000 })
+  survey = Survey.explore(layout, yard(start), Limits { max_moves: 30, max_positions: 100_000 })
   Card(Puzzle.new(survey, yard(goal)), 7, :a4, Paint {})
 }
 
@@ -54,7 +54,7 @@ type Cars = Int where 1 <= it <= 8
 // A card for one of the farthest goals from a start that has the engine anywhere.
 fn random_card(layout: Layout, seed: Int, cars: Cars) -> Card {
   start = random_yard(layout, cars, seed)
-  survey = Survey.explore(layout, start, Limits { max_moves: 12, max_yards: 300 })
+  survey = Survey.explore(layout, start, Limits { max_moves: 12, max_positions: 300 })
   goals = survey.distances.keys().filter(goal => goal.came_from is none)
   Card(Puzzle.new(survey, goals[goals.size - 1]), 7, :a4, Paint {})
 }
@@ -186,7 +186,7 @@ test "on any layout, with any names, all the words stay apart and in their place
 // A graded card for a goal that's `par` moves away.
 fn graded_card(layout: Layout, par: Size) -> Card {
   survey =
-    Survey.explore(layout, yard("*|AB|CD|E||F"), Limits { max_moves: par, max_yards: 100_000 })
+    Survey.explore(layout, yard("*|AB|CD|E||F"), Limits { max_moves: par, max_positions: 100_000 })
   goal = survey.distances.keys().last_where(goal => goal.came_from is none) else panic("no goal")
   Card(Puzzle.new(survey, goal), 99, :a4, Paint {}, is_graded: true)
 }

@@ -6,7 +6,7 @@ import ./trades { Ends }
 import ./visitor { Position }
 
 fn request(cars: CarCount, cards: CardCount, seed: Int = 1, max_moves: Size = 24) -> Request {
-  Request { cars, cards, seed, limits: Limits { max_moves, max_yards: 100_000 } }
+  Request { cars, cards, seed, limits: Limits { max_moves, max_positions: 100_000 } }
 }
 
 fn pars_of(deck: Deck) -> List<Int> { deck.puzzles.map(puzzle => puzzle.par()) }

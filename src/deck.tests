@@ -3,7 +3,7 @@ import ./samples { mill, railway_of, random_layout, wharf }
 import ./visitor { Position }
 
 fn request(cars: CarCount, cards: CardCount, seed: Int = 1, max_moves: Size = 24) -> Request {
-  Request { cars, cards, seed, limits: Limits { max_moves, max_yards: 100_000 } }
+  Request { cars, cards, seed, limits: Limits { max_moves, max_positions: 100_000 } }
 }
 
 fn ends(deck: Deck) -> List<(Yard, Yard)> { deck.puzzles.map(each => (each.start(), each.goal())) }
@@ -20,7 +20,7 @@ test "the cards all differ, and start and end with the engine alone at home" {
 }
 
 test "the first card needs as many reversals as any puzzle on the layout" {
-  no_limits = Limits { max_moves: 1000, max_yards: 100_000 }
+  no_limits = Limits { max_moves: 1000, max_positions: 100_000 }
   one = Survey.explore(wharf(), samples.yard("*|ABC||"), no_limits)
   var most = 0
   for start in one.distances.keys().filter(yard => is_engine_alone_at_home(wharf(), yard)) {
@@ -86,7 +86,7 @@ test "a layout that's full has one start, and can still fill the largest deck" {
 
 test "a deck says that it was cut short, unless it's the one that no limit would give" {
   whole = request(cars: 2, cards: 3, max_moves: 4)
-  limited = Request { ..whole, limits: Limits { ..whole.limits, max_yards: each(30..120) } }
+  limited = Request { ..whole, limits: Limits { ..whole.limits, max_positions: each(30..120) } }
   deck = Deck.deal(mill(), limited)
   expect deck.was_cut_short or ends(deck) == ends(Deck.deal(mill(), whole))
 

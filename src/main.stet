@@ -74,7 +74,7 @@ fn explain(shortfall: Shortfall, layout: Layout) -> Text {
 }
 
 fn deal(layout: Layout, options: Options) -> Deck {
-  limits = Limits { max_moves: options.max_moves, max_yards: options.max_positions }
+  limits = Limits { max_moves: options.max_moves, max_positions: options.max_positions }
   request = Request { cars: options.cars, cards: options.cards, seed: options.seed, limits }
   {
     if options.graded {

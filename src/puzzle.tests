@@ -2,7 +2,7 @@ import ./samples { mill, position_of, railway_of, random_layout, random_yard, sh
 import ./survey { Limits }
 
 fn survey_of(layout: Layout, start: Str, max_moves: Size) -> Survey {
-  Survey.explore(layout, yard(start), Limits { max_moves, max_yards: 100_000 })
+  Survey.explore(layout, yard(start), Limits { max_moves, max_positions: 100_000 })
 }
 
 // Tries every sequence of up to `moves_left` moves, and notes the fewest moves and then the fewest
@@ -56,16 +56,16 @@ test "par and reversals match a search of every sequence of moves" {
 }
 
 type Cars = Int where 1 <= it <= 6
-type MaxYards = Int where 2 <= it <= 400
+type MaxPositions = Int where 2 <= it <= 400
 
 test "on any layout, par and reversals are a visitor's best, wherever the search ends" (
   seed: Int,
   cars: Cars,
-  max_yards: MaxYards,
+  max_positions: MaxPositions,
 ) {
   layout = random_layout(seed)
   start = random_yard(layout, cars, seed)
-  survey = Survey.explore(layout, start, Limits { max_moves: 12, max_yards })
+  survey = Survey.explore(layout, start, Limits { max_moves: 12, max_positions })
   farthest = survey.distances.values().max() else panic("the start is always found")
   best = railway_of(layout).best_scores(position_of(start), farthest)
   for goal, _ in survey.distances {

@@ -55,7 +55,7 @@ fn check_scenes(puzzle: Puzzle) {
   for i, move in puzzle.moves { check_motion(move, scenes[i], scenes[i + 1]) }
 }
 
-const limits = Limits { max_moves: 16, max_yards: 300 }
+const limits = Limits { max_moves: 16, max_positions: 300 }
 
 test "the pictures keep the rules on the example layouts" {
   layout = [inglenook(), wharf(), mill()][each(0..3)]

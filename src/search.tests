@@ -1,7 +1,7 @@
 import ./layout { Room }
 import ./samples { every_start, fan, position_of }
 
-const no_moves = Limits { max_moves: 0, max_yards: 1 }
+const no_moves = Limits { max_moves: 0, max_positions: 1 }
 
 fn search_of(layout: Layout, cars: Int, seed: Int, trades_tracks: Bool = false) -> Search {
   var rng = random.new(seed)

@@ -5,15 +5,16 @@ import ./layout { Layout }
 import ./rulebook { cannot_be_beaten, is_move, is_play, is_possible }
 import ./yard { Move, Yard }
 
-// How far to explore. A limit leaves distant yards out, and never makes a distance wrong.
-pub data Limits { max_moves: Size, max_yards: Size }
+// How far to explore. Each yard that's found counts as one position. A limit leaves distant yards
+// out, and never makes a distance wrong.
+pub data Limits { max_moves: Size, max_positions: Size }
 
 pub type Survey {
   pub readonly layout: Layout,
   pub readonly start: Yard,
   // The fewest moves that lead to each yard that was found, nearest first.
   pub readonly distances: Map<Yard, Size>,
-  // Whether `max_yards` ended the search.
+  // Whether `max_positions` ended the search.
   pub readonly was_cut_short: Bool,
 }
   claim every goal, distance in @distances { cannot_be_beaten(@layout, @start, goal, distance) }
@@ -132,7 +133,7 @@ pub fn Survey.explore(layout: Layout, start: Yard, limits: Limits) -> Survey {
       invariant are_all_at(frontier, distances, radius) and are_all_at(found, distances, radius + 1)
       invariant leads_back_to(layout, start, distances)
 
-      if distances.size >= limits.max_yards {
+      if distances.size >= limits.max_positions {
         proof distances_are_shortest(layout, start, distances, radius)
         return Survey { layout, start, distances, was_cut_short: true }
       }

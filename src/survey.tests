@@ -1,6 +1,6 @@
 import ./samples { inglenook, mill, wharf, yard }
 
-const no_limits = Limits { max_moves: 1000, max_yards: 1_000_000 }
+const no_limits = Limits { max_moves: 1000, max_positions: 1_000_000 }
 
 test "counts the moves to each yard" {
   distances = Survey.explore(wharf(), yard("*|AB||"), no_limits).distances
@@ -29,7 +29,7 @@ test "a limit leaves yards out, and changes no distance" {
   near = Survey.explore(mill(), start, Limits { ..no_limits, max_moves: 5 })
   expect near.distances.size == whole.count((_, distance) => distance <= 5)
 
-  few = Survey.explore(mill(), start, Limits { ..no_limits, max_yards: 50 })
+  few = Survey.explore(mill(), start, Limits { ..no_limits, max_positions: 50 })
   expect few.was_cut_short and 50 <= few.distances.size < 60
   expect few.distances.all((each, distance) => whole[each] == distance)
 }

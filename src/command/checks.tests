@@ -6,7 +6,7 @@ import ../sheet
 // The ranges of generated options.
 pub type Few = Int where 1 <= it <= 5
 pub type MaxMoves = Int where 0 <= it <= 12
-pub type MaxYards = Int where 0 <= it <= 200
+pub type MaxPositions = Int where 0 <= it <= 200
 
 pub fn refusal(exit_code: Int, message: Str) -> CommandResult {
   CommandResult { exit_code, stderr: "shunt: {message}\n" }

@@ -6,7 +6,9 @@ import ../main { with_tool }
 import ../paper { Paper }
 import ../samples
 import ../trades
-import ./checks { Few, MaxMoves, MaxYards, check_listed, checked_scores, saved_cards, saved_sides }
+import ./checks {
+  Few, MaxMoves, MaxPositions, check_listed, checked_scores, saved_cards, saved_sides,
+}
 
 // Expects that the saved cards are those that were listed, climb, and have no twins.
 fn check_graded_deck(layout: Layout, count: Int, listed: Str) -> List<Solved> {
@@ -92,14 +94,14 @@ test "on any layout, a graded deck is as it was asked for, or nothing is saved" 
   more_cards: Few,
   min_moves: Few,
   more_moves: MaxMoves,
-  max_yards: MaxYards,
+  max_positions: MaxPositions,
   paper: Paper,
 ) with scenarios {
   with_tool(() => {
     write_file("layout", samples.random_layout_text(seed))
     (count, max_moves) = (1 + more_cards, min_moves + more_moves)
     options = "--cars {cars} --cards {count} --seed {seed} --paper {paper.name}"
-    limits = "--min-moves {min_moves} --max-moves {max_moves} --max-positions {max_yards}"
+    limits = "--min-moves {min_moves} --max-moves {max_moves} --max-positions {max_positions}"
     result = run_command("layout --graded {options} {limits}")
     if result.exit_code == 0 {
       cards = check_graded_deck(samples.random_layout(seed), count, result.stdout)

@@ -5,11 +5,11 @@ import ../layout_file
 import ../main { with_tool }
 import ../samples
 import ../survey { Limits }
-import ./checks { Few, MaxMoves, MaxYards, check_listed, saved_cards }
+import ./checks { Few, MaxMoves, MaxPositions, check_listed, saved_cards }
 
 fn run_for(layout_text: Str, request: Request) -> CommandResult {
   write_file("layout", layout_text)
-  limits = "--max-moves {request.limits.max_moves} --max-positions {request.limits.max_yards}"
+  limits = "--max-moves {request.limits.max_moves} --max-positions {request.limits.max_positions}"
   run_command("layout --cars {request.cars} --cards {request.cards} --seed {request.seed} {limits}")
 }
 
@@ -36,10 +36,17 @@ test "each saved back solves the front that's saved with it" with scenarios {
       samples.mill_text.replace("engine Branch", "engine Neck"),
       samples.mill_text.replace("engine Branch", "engine Loop"),
     )
-    max_yards = each(100, 100_000)
-    request = Request { cars: 4, cards: 4, seed: 1, limits: Limits { max_moves: 14, max_yards } }
+    max_positions = each(100, 100_000)
+    request = Request {
+      cars: 4,
+      cards: 4,
+      seed: 1,
+      limits: Limits { max_moves: 14, max_positions },
+    }
+
     result = run_for(text, request)
-    expect result.exit_code == 0 and result.stderr.contains("--max-positions") == (max_yards == 100)
+    expect result.exit_code == 0
+      and result.stderr.contains("--max-positions") == (max_positions == 100)
     check_plain_deck(text, request, result.stdout)
   })
 }
@@ -61,7 +68,7 @@ test "a deck can have all 26 cars" with scenarios {
       cars: 26,
       cards: 2,
       seed: 1,
-      limits: Limits { max_moves: 8, max_yards: 999 },
+      limits: Limits { max_moves: 8, max_positions: 999 },
     }
 
     check_plain_deck(samples.roomy_text, request, run_for(samples.roomy_text, request).stdout)
@@ -73,11 +80,11 @@ test "on any layout, the deck is as it was asked for, or nothing is saved" (
   cars: Few,
   cards: Few,
   max_moves: MaxMoves,
-  max_yards: MaxYards,
+  max_positions: MaxPositions,
 ) with scenarios {
   with_tool(() => {
     text = samples.random_layout_text(seed)
-    request = Request { cars, cards, seed, limits: Limits { max_moves, max_yards } }
+    request = Request { cars, cards, seed, limits: Limits { max_moves, max_positions } }
     result = run_for(text, request)
     if result.exit_code == 0 {
       check_plain_deck(text, request, result.stdout)
@@ -86,7 +93,7 @@ test "on any layout, the deck is as it was asked for, or nothing is saved" (
 
       // A refusal that doesn't name the limit on positions owes nothing to it.
       if not result.stderr.contains("--max-positions") {
-        limits = Limits { max_moves, max_yards: 10 * max_yards + 100 }
+        limits = Limits { max_moves, max_positions: 10 * max_positions + 100 }
         expect run_for(text, Request { ..request, limits }) == result
       }
     }
