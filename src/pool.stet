@@ -1,14 +1,21 @@
 // The starts that haven't been tried. There may be billions, so they're counted and never listed.
+//
+// The examples in this file have two cars on three like sidings, and leave out the engine's track.
+// Each start is written as its share, so in order they are 002, 011, 020, 101, 110 and 200.
 import ./layout { Layout }
-import ./parking { CarCount, is_share, is_start }
+import ./parking { CarCount, is_share, is_start, rooms_for_cars }
 import ./twins
 import ./yard { Yard }
 
 // A track's kind, and how many cars stand on it.
 type Load = (Int, Int)
 
-// The starts that are the same once tracks of one kind trade places. `loads` is sorted, and `size`
-// is how many starts there are.
+fn count_equal(loads: [Load], load: Load) -> Int { loads.count(other => other == load) }
+
+fn count_of_kind(loads: [Load], kind: Int) -> Int { loads.count(other => other.0 == kind) }
+
+// The starts that are the same once tracks of one kind trade places, such as 011, 101 and 110.
+// `loads` is sorted, and `size` is how many starts there are.
 data Family { loads: List<Load>, size: Int }
 
 fn Family.of(loads: [Load]) -> Family {
@@ -16,7 +23,7 @@ fn Family.of(loads: [Load]) -> Family {
   var size = 1
   for id, load in loads {
     so_far = loads[..id + 1]
-    size = size * so_far.count(other => other.0 == load.0) / so_far.count(other => other == load)
+    size = size * count_of_kind(so_far, load.0) / count_equal(so_far, load)
   }
 
   Family { loads: loads.sorted(), size }
@@ -51,68 +58,74 @@ pub fn Pool.new(layout: Layout, cars: CarCount, trades_tracks: Bool) -> Pool {
     List.filled_by(layout.tracks.size, id => Int(id))
   }
 
-  Pool { layout, cars, ways: count_ways(parking.rooms_for_cars(layout), cars), kinds }
+  Pool { layout, cars, ways: count_ways(rooms_for_cars(layout), cars), kinds }
 }
 
 pub fn Pool.size(self) -> Int { @ways[0][@cars] - @removed.sum(family => family.size) }
 
 // Removes the start's whole family.
 pub fn Pool.remove(edit self, start: Yard) {
-  var share = start.rows.map(row => Int(row.size))
-  share[@layout.home] = 0
-  @removed.push_unique(Family.of(@loads(share)))
+  loads = List.filled_by(@kinds.size, id => {
+    (@kinds[id], if id == @layout.home { 0 } else { Int(start.rows[id].size) })
+  })
+
+  @removed.push_unique(Family.of(loads))
 }
 
-fn Pool.loads(self, share: [Int]) -> List<Load> {
-  List.filled_by(share.size, id => (@kinds[id], share[id]))
-}
-
-// A position in `removed`, and how many of that family's starts begin with some given share.
+// A position in `removed`, and how many of that family's starts begin with some given loads.
 data Overlap { family: Int, starts: Int }
 
-// Takes the overlaps with `share`, and returns those with `count` cars on the next track too.
-fn Pool.narrowed(self, overlaps: [Overlap], share: [Int], count: Int) -> List<Overlap> {
-  load = (@kinds[share.size], count)
-  used = @loads(share).count(other => other == load)
-
-  // A family's unused loads of this kind fall evenly on the tracks of this kind that are left.
-  tracks_left = @kinds[share.size..].count(kind => kind == load.0)
-  overlaps.filter_map(overlap => {
-    unused = @removed[overlap.family].loads.count(other => other == load) - used
-    if unused == 0 {
-      none
-    } else {
-      some(Overlap { ..overlap, starts: overlap.starts * unused / tracks_left })
+// Takes the overlaps with `settled`, and returns those with `next` after it.
+//
+// A family's unused loads of one kind fall evenly on the tracks of that kind that are left. Two of
+// the three loads in 011 are 1, so two thirds of its family's three starts begin with 1. That
+// leaves a 0 and a 1, so half of those two starts begin with 10.
+fn Pool.narrowed(self, overlaps: [Overlap], settled: [Load], next: Load) -> List<Overlap> {
+  used = count_equal(settled, next)
+  tracks_left = @kinds.count(kind => kind == next.0) - count_of_kind(settled, next.0)
+  var kept = List<Overlap>()
+  for overlap in overlaps {
+    unused = count_equal(@removed[overlap.family].loads, next) - used
+    if unused > 0 {
+      kept.push(Overlap { ..overlap, starts: overlap.starts * unused / tracks_left })
     }
-  })
+  }
+
+  kept
 }
 
 // Each start in the pool has one index, in order of the cars on the first track, then on the
-// second, and so on.
+// second, and so on. This settles a track at a time, by skipping the starts with fewer cars there.
+//
+// Without the family of 011, the pool has 002, 020 and 200, and index 1 is found like this:
+// - Three starts begin with 0, and one is gone. Index 1 is among the other two, so 0 is settled.
+// - One begins with 00, and is skipped. The one with 01 is gone. So 02 is settled, and then 020.
 pub fn Pool.start_at(self, index: Int) -> Yard {
   require 0 <= index < @size()
   claim is_start(@layout, @cars, result)
 
-  rooms = parking.rooms_for_cars(@layout)
-  var share = List<Int>(), left = Int(@cars), to_skip = index
+  rooms = rooms_for_cars(@layout)
+  var settled = List<Load>(), left = Int(@cars), to_skip = index
   var overlaps =
     List.filled_by(@removed.size, at => Overlap { family: at, starts: @removed[at].size })
   for id, room in rooms {
-    invariant is_share(rooms[..id], @cars - left, share) and 0 <= left <= rooms[id..].sum()
+    invariant is_share(rooms[..id], @cars - left, settled.map(load => load.1))
+    invariant 0 <= left <= rooms[id..].sum()
 
+    kind = @kinds[id]
     var count = max(left - rooms[id + 1..].sum(), 0)
     while count < min(room, left) {
-      gone = @narrowed(overlaps, share, count).sum(overlap => overlap.starts)
+      gone = @narrowed(overlaps, settled, (kind, count)).sum(overlap => overlap.starts)
       starts = @ways[id + 1][left - count] - gone
       if to_skip < starts { break }
       to_skip -= starts
       count += 1
     }
 
-    overlaps = @narrowed(overlaps, share, count)
-    share.push(count)
+    overlaps = @narrowed(overlaps, settled, (kind, count))
+    settled.push((kind, count))
     left -= count
   }
 
-  parking.set_out(@layout, @cars, share)
+  parking.set_out(@layout, @cars, settled.map(load => load.1))
 }
