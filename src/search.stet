@@ -31,6 +31,7 @@ pub type Search {
   claim every start in @first { is_start(@layout, @cars, start) }
   claim has_more_starts(@layout, @cars, 10) or is_every_start(@layout, @cars, @first)
   claim @untried.layout == @layout and @untried.cars == @cars
+  claim every start in @tried { @untried.has_removed(start) }
 
 // With `trades_tracks`, a further start counts as tried if it's the same as a tried one once like
 // tracks trade places.
@@ -65,9 +66,7 @@ fn Search.next_start(edit self, has_enough: Bool) -> Yard? {
   if has_enough or @has_tried_all() or @is_spent() { return none }
 
   index = @rng.below(@untried.size())
-  start = @untried.start_at(index)
-  if @tried.has(start) { panic("a start leaves the pool when it's tried") }
-  start
+  @untried.start_at(index)
 }
 
 // Surveys another start, unless the search is over. `has_enough` says whether the earlier surveys
