@@ -5,6 +5,7 @@ import ./layout { Layout }
 import ./puzzle { Puzzle }
 import ./rulebook { count_in, reversals_in }
 import ./search { Search }
+import ./starts { Starts }
 import ./survey { Survey }
 import ./twins { Shape, are_twins, describes }
 import ./yard { Vehicle, Yard }
@@ -138,10 +139,10 @@ pub fn deal(layout: Layout, request: Request, min_moves: Int) -> Deck {
   // With a sample for every card, a par can't seem to run out while it still has puzzles.
   most = max(deck.goals_per_start, request.cards)
   var rng = random.new(request.seed)
-  var search = Search(layout, request.cars, trades_tracks: true, edit rng)
+  var search = Search(Starts(layout, request.cars, trades_tracks: true, edit rng))
   var candidates = List<Candidate>(), shapes = Set<Shape>()
   loop {
-    invariant search.layout == layout and search.cars == request.cars
+    invariant search.starts.layout == layout and search.starts.cars == request.cars
     invariant every card in candidates {
       is_as_requested(layout, request, card.puzzle)
         and card.puzzle.moves.size >= min_moves

@@ -69,7 +69,7 @@ fn puzzles_from(start: Position, layout: Layout, request: Request, min_moves: In
 // Every puzzle within the limits, from the starts that a deck has to try.
 fn every_puzzle(layout: Layout, request: Request, min_moves: Int) -> List<Known> {
   var rng = random.new(request.seed), known = List<Known>()
-  var search = Search(layout, request.cars, trades_tracks: true, edit rng)
+  var search = Search(Starts(layout, request.cars, trades_tracks: true, edit rng))
   while search.next(request.limits, count_families(known) >= request.cards) is some(survey) {
     known.append(puzzles_from(position_of(survey.start), layout, request, min_moves))
   }

@@ -6,6 +6,7 @@ import ./layout { Layout }
 import ./puzzle { Puzzle }
 import ./parking { CarCount, has_cars, is_at_rest }
 import ./search { Search }
+import ./starts { Starts }
 import ./survey { Limits, Survey }
 import ./yard { Yard }
 
@@ -30,9 +31,10 @@ pub type Shortfall =
 // Why a search that's over found too few puzzles.
 pub fn Shortfall.after(search: Search, found: Int) -> Shortfall {
   // The layout is only blamed if nothing was left out.
-  claim (result is :too_few_puzzles(_)) == (search.has_tried_all() and not search.was_cut_short)
+  claim (result is :too_few_puzzles(_))
+    == (search.starts.are_all_tried() and not search.was_cut_short)
 
-  if not search.has_tried_all() { return :starts_untried(found, search.was_cut_short) }
+  if not search.starts.are_all_tried() { return :starts_untried(found, search.was_cut_short) }
   if search.was_cut_short { :cut_short(found) } else { :too_few_puzzles(found) }
 }
 
@@ -138,14 +140,14 @@ pub fn Deck.deal(layout: Layout, request: Request) -> Deck {
   if request.cars > layout.parking_room() { fail Shortfall.no_room }
 
   var rng = random.new(request.seed), candidates = List<Puzzle>()
-  var search = Search(layout, request.cars, trades_tracks: false, edit rng)
+  var search = Search(Starts(layout, request.cars, trades_tracks: false, edit rng))
   loop {
-    invariant search.layout == layout and search.cars == request.cars
+    invariant search.starts.layout == layout and search.starts.cars == request.cars
 
     // Each start is new, so its puzzles differ from all the earlier ones.
     invariant all_differ(candidates)
     invariant every puzzle in candidates { is_as_requested(layout, request, puzzle) }
-    invariant every puzzle in candidates { search.tried.has(puzzle.yards[0]) }
+    invariant every puzzle in candidates { search.starts.tried.has(puzzle.yards[0]) }
 
     survey = search.next(request.limits, has_enough: candidates.size >= request.cards) else break
     found = farthest_puzzles(survey, max(goals_per_start, request.cards), edit rng)

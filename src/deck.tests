@@ -92,7 +92,8 @@ test "a deck says that it was cut short, unless it's the one that no limit would
 
   // One start that's cut short is enough, whichever it is.
   var rng = random.new(limited.seed)
-  starts = parking.random_starts(mill(), limited.cars, 10, edit rng)
+  starts = Starts(mill(), limited.cars, trades_tracks: false, edit rng).first
+  expect starts.size == 10
   expect deck.was_cut_short
     == starts.any(start => Survey.explore(mill(), start, limited.limits).was_cut_short)
 }

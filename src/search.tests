@@ -1,11 +1,13 @@
-import ./layout { Room }
+import random
+import ./layout { Layout, Room }
+import ./parking { CarCount }
 import ./samples { every_start, fan, position_of }
 
 const no_moves = Limits { max_moves: 0, max_positions: 1 }
 
 fn search_of(layout: Layout, cars: Int, seed: Int, trades_tracks: Bool = false) -> Search {
   var rng = random.new(seed)
-  Search(layout, CarCount(cars), trades_tracks, edit rng)
+  Search(Starts(layout, CarCount(cars), trades_tracks, edit rng))
 }
 
 // Returns the rows of each start that the search goes on to try.
@@ -62,17 +64,17 @@ test "no further start is begun once they've explored ten million positions" {
 
   // With no moves, each start has one position.
   search.further_positions = 9_999_997
-  expect search.finish(has_enough: false).size == 3 and not search.has_tried_all()
+  expect search.finish(has_enough: false).size == 3 and not search.starts.are_all_tried()
 }
 
 test "the first ten starts are tried even if they're alike, and further ones aren't" {
   var search = search_of(fan(List.filled(15, 3)), 1, 1, trades_tracks: true)
-  expect search.finish(has_enough: false).size == 10 and search.has_tried_all()
+  expect search.finish(has_enough: false).size == 10 and search.starts.are_all_tried()
 }
 
 test "the rarest of a billion starts is reached" {
   // There are 615 ways to split 20 into at most 15 parts, and only 15 starts have a single part.
   var search = search_of(fan(List.filled(15, 20)), 20, 1, trades_tracks: true)
   splits = search.finish(has_enough: false).map(rows => rows.map(row => row.size).sorted())
-  expect Set.of(splits).size == 615 and search.has_tried_all()
+  expect Set.of(splits).size == 615 and search.starts.are_all_tried()
 }
