@@ -3,15 +3,16 @@ import cli
 import io
 import system
 import ./card { Card }
-import ./climb
 import ./deck { CardCount, Deck, Request, Shortfall }
 import ./grade
+import ./graded_deck
 import ./layout { Layout }
 import ./layout_file { LayoutFile }
 import ./paint { Paint }
 import ./paper { Paper }
 import ./parking { CarCount }
 import ./picture
+import ./plain_deck
 import ./scores
 import ./survey { Limits }
 
@@ -78,9 +79,9 @@ fn deal(layout: Layout, options: Options) -> Deck {
   request = Request { cars: options.cars, cards: options.cards, seed: options.seed, limits }
   {
     if options.graded {
-      climb.deal(layout, request, options.min_moves else 1)
+      graded_deck.deal(layout, request, options.min_moves else 1)
     } else {
-      Deck.deal(layout, request)
+      plain_deck.deal(layout, request)
     }
   } catch shortfall {
     var message = explain(shortfall, layout)

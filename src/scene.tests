@@ -1,4 +1,5 @@
-import ./deck { Deck, Request }
+import ./deck { Request }
+import ./plain_deck
 import ./samples { inglenook, mill, random_layout, wharf, yard }
 import ./survey { Limits, Survey }
 
@@ -59,7 +60,7 @@ const limits = Limits { max_moves: 16, max_positions: 300 }
 
 test "the pictures keep the rules on the example layouts" {
   layout = [inglenook(), wharf(), mill()][each(0..3)]
-  deck = Deck.deal(layout, Request { cars: 5, cards: 6, seed: 1, limits })
+  deck = plain_deck.deal(layout, Request { cars: 5, cards: 6, seed: 1, limits })
   expect deck.puzzles.any(puzzle => puzzle.yards.any(now => now.came_from is not none))
   for puzzle in deck.puzzles { check_scenes(puzzle) }
 }

@@ -20,7 +20,7 @@ proof fn lone_vehicle_is_the_engine(survey: Survey, yard: Yard) {
   claim is_at_rest(survey.layout, yard)
 }
 
-proof fn keeps_to_the_request(survey: Survey, request: Request, puzzles: [Puzzle]) {
+pub proof fn keeps_to_the_request(survey: Survey, request: Request, puzzles: [Puzzle]) {
   require parking.is_start(survey.layout, request.cars, survey.start)
   require every _, distance in survey.distances { distance <= request.limits.max_moves }
   require every puzzle in puzzles { is_from(survey, puzzle) }

@@ -40,7 +40,7 @@ fn sample(survey: Survey, min_moves: Int, most: Size, edit rng: random.Rng) -> L
   }
 
   var found = List<Candidate>(), shapes_by_par = Map<Int, Set<Shape>>()
-  for (goal, par) in deck.farthest_goals(survey, edit rng) {
+  for (goal, par) in deck.goals_farthest_first(survey, edit rng) {
     invariant every card in found {
       is_from(survey, card.puzzle)
         and card.puzzle.moves.size >= min_moves
@@ -136,8 +136,6 @@ pub fn deal(layout: Layout, request: Request, min_moves: Int) -> Deck {
 
   if request.cars > layout.parking_room() { fail Shortfall.no_room }
 
-  // With a sample for every card, a par can't seem to run out while it still has puzzles.
-  most = max(deck.goals_per_start, request.cards)
   var rng = random.new(request.seed)
   var search = Search(Starts(layout, request.cars, trades_tracks: true, edit rng))
   var candidates = List<Candidate>(), shapes = Set<Shape>()
@@ -150,7 +148,7 @@ pub fn deal(layout: Layout, request: Request, min_moves: Int) -> Deck {
     }
 
     survey = search.next(request.limits, has_enough: shapes.size >= request.cards) else break
-    found = sample(survey, min_moves, most, edit rng)
+    found = sample(survey, min_moves, request.sample_size(), edit rng)
     for candidate in found { shapes.add(candidate.shape) }
     candidates.append(found)
   }

@@ -1,6 +1,9 @@
 import ./layout_file
+import ./parking { CarCount }
 import ./samples { mill, railway_of, random_layout, wharf }
+import ./survey { Limits }
 import ./visitor { Position }
+import ./yard { Yard }
 
 fn request(cars: CarCount, cards: CardCount, seed: Int = 1, max_moves: Size = 24) -> Request {
   Request { cars, cards, seed, limits: Limits { max_moves, max_positions: 100_000 } }
@@ -10,7 +13,7 @@ fn ends(deck: Deck) -> List<(Yard, Yard)> { deck.puzzles.map(each => (each.start
 
 test "the cards all differ, and start and end with the engine alone at home" {
   layout = if each(true, false) { mill() } else { wharf() }
-  deck = Deck.deal(layout, request(cars: 3, cards: 12, max_moves: 14))
+  deck = deal(layout, request(cars: 3, cards: 12, max_moves: 14))
   expect Set.of(ends(deck)).size == 12
   for puzzle in deck.puzzles {
     expect puzzle.start().rows.flat_map(row => row) == "*ABC".bytes
@@ -23,42 +26,42 @@ test "the first card needs as many reversals as any puzzle on the layout" {
   no_limits = Limits { max_moves: 1000, max_positions: 100_000 }
   one = Survey.explore(wharf(), samples.yard("*|ABC||"), no_limits)
   var most = 0
-  for start in one.distances.keys().filter(yard => is_engine_alone_at_home(wharf(), yard)) {
+  for start in one.distances.keys().filter(yard => yard.rows[0] == "*".bytes) {
     survey = Survey.explore(wharf(), start, no_limits)
     for goal, distance in survey.distances {
       // With a single junction, every move after the first is a reversal.
-      if is_engine_alone_at_home(wharf(), goal) { most = max(most, distance - 1) }
+      if goal.rows[0] == "*".bytes { most = max(most, distance - 1) }
     }
   }
 
-  expect Deck.deal(wharf(), request(cars: 3, cards: 1)).puzzles[0].reversals() == most
+  expect deal(wharf(), request(cars: 3, cards: 1)).puzzles[0].reversals() == most
 }
 
 test "a deck uses several starts" {
-  deck = Deck.deal(wharf(), request(cars: 4, cards: 6))
+  deck = deal(wharf(), request(cars: 4, cards: 6))
   expect Set.of(deck.puzzles.map(puzzle => puzzle.start())).size >= 4
 }
 
 test "the seed decides the deck" {
-  deck = ends(Deck.deal(wharf(), request(cars: 4, cards: 4, seed: 7)))
-  expect ends(Deck.deal(wharf(), request(cars: 4, cards: 4, seed: 7))) == deck
-  expect ends(Deck.deal(wharf(), request(cars: 4, cards: 4, seed: -8))) != deck
+  deck = ends(deal(wharf(), request(cars: 4, cards: 4, seed: 7)))
+  expect ends(deal(wharf(), request(cars: 4, cards: 4, seed: 7))) == deck
+  expect ends(deal(wharf(), request(cars: 4, cards: 4, seed: -8))) != deck
 }
 
 test "says when the layout can't give what's asked" {
-  expect Deck.deal(wharf(), request(cars: 8, cards: 1)) fails :no_room
+  expect deal(wharf(), request(cars: 8, cards: 1)) fails :no_room
 
   // One car can go from any of the three sidings to either of the others.
-  expect Deck.deal(wharf(), request(cars: 1, cards: 6)).puzzles.size == 6
-  expect Deck.deal(wharf(), request(cars: 1, cards: 7)) fails :too_few_puzzles(6)
+  expect deal(wharf(), request(cars: 1, cards: 6)).puzzles.size == 6
+  expect deal(wharf(), request(cars: 1, cards: 7)) fails :too_few_puzzles(6)
 
   lone = layout_file.parse("siding A 3 west of P\nsiding B 3 east of P\nengine A").layout
-  expect Deck.deal(lone, request(cars: 2, cards: 1)) fails :too_few_puzzles(0)
+  expect deal(lone, request(cars: 2, cards: 1)) fails :too_few_puzzles(0)
 }
 
 test "the engine's own track has no room for cars, wherever it's listed" {
   layout = layout_file.parse(samples.wharf_text.replace("engine Spur", "engine Shed")).layout
-  expect Deck.deal(layout, request(cars: 9, cards: 1)) fails :no_room
+  expect deal(layout, request(cars: 9, cards: 1)) fails :no_room
   expect layout.parking_room() == 8
 }
 
@@ -70,7 +73,7 @@ fn rank(puzzle: Puzzle, earlier: [Puzzle]) -> (Int, Int, Int) {
 }
 
 test "no card is passed over for one with fewer reversals, a lower par or a more scattered goal" {
-  puzzles = Deck.deal(mill(), request(cars: 2, cards: 80, max_moves: each(7, 24))).puzzles
+  puzzles = deal(mill(), request(cars: 2, cards: 80, max_moves: each(7, 24))).puzzles
   for at, puzzle in puzzles {
     expect puzzles[at..].all(later => rank(later, puzzles[..at]) <= rank(puzzle, puzzles[..at]))
   }
@@ -80,15 +83,15 @@ test "a layout that's full has one start, and can still fill the largest deck" {
   layout = layout_file.parse(
     samples.wharf_text.replace("Spur 3", "Spur 4").replace("Quay 3", "Quay 1")
   ).layout
-  deck = Deck.deal(layout, request(cars: 5, cards: 99))
+  deck = deal(layout, request(cars: 5, cards: 99))
   expect Set.of(ends(deck)).size == 99 and Set.of(ends(deck).map(pair => pair.0)).size == 1
 }
 
 test "a deck says that it was cut short, unless it's the one that no limit would give" {
   whole = request(cars: 2, cards: 3, max_moves: 4)
   limited = Request { ..whole, limits: Limits { ..whole.limits, max_positions: each(30..120) } }
-  deck = Deck.deal(mill(), limited)
-  expect deck.was_cut_short or ends(deck) == ends(Deck.deal(mill(), whole))
+  deck = deal(mill(), limited)
+  expect deck.was_cut_short or ends(deck) == ends(deal(mill(), whole))
 
   // One start that's cut short is enough, whichever it is.
   var rng = random.new(limited.seed)
@@ -107,7 +110,7 @@ test "a deck is dealt even if the cars are stuck in most starts" {
     siding Yard 5 west of Q
     engine Home
     """).layout
-  expect Deck.deal(layout, request(cars: 4, cards: 6)).puzzles.size == 6
+  expect deal(layout, request(cars: 4, cards: 6)).puzzles.size == 6
 }
 
 // How many puzzles a visitor would find by trying every start, up to one more than a deck can have.
@@ -133,12 +136,10 @@ test "on any layout, a deck is refused only if there aren't enough puzzles" (
   layout = random_layout(seed)
   count = count_puzzles(layout, cars, max_moves)
   if count > 0 {
-    _ = Deck.deal(layout, request(cars, min(count, 99), seed, max_moves))
+    _ = deal(layout, request(cars, min(count, 99), seed, max_moves))
   }
 
   if count < 99 and cars <= layout.parking_room() {
-    expect Deck.deal(layout, request(cars, count + 1, seed, max_moves)) fails :too_few_puzzles(
-      count
-    )
+    expect deal(layout, request(cars, count + 1, seed, max_moves)) fails :too_few_puzzles(count)
   }
 }
