@@ -23,20 +23,21 @@ pub fn Request.sample_size(self) -> Size { max(usual_sample_size, @cards) }
 
 pub data Deck { puzzles: List<Puzzle>, was_cut_short: Bool, is_graded: Bool = false }
 
-pub type Shortfall =
-  | no_room
-  | too_few_puzzles(found: Int)
-  | cut_short(found: Int)
-  | starts_untried(found: Int, was_cut_short: Bool)
+// How many puzzles a search found, and whether it may have missed some: because the limit on
+// positions cut a survey short, or because it gave up with starts untried.
+pub data Findings { puzzles: Int, was_cut_short: Bool = false, has_untried_starts: Bool = false }
 
-// Why a search that's over found too few puzzles.
-pub fn Shortfall.after(search: Search, found: Int) -> Shortfall {
+// Why there's no deck.
+pub type Shortfall = no_room | too_few(Findings)
+
+// For a search that's over, and found too few puzzles.
+pub fn Shortfall.after(search: Search, puzzles: Int) -> Shortfall {
   // The layout is only blamed if nothing was left out.
-  claim (result is :too_few_puzzles(_))
+  claim (result == :too_few(Findings { puzzles }))
     == (search.starts.are_all_tried() and not search.was_cut_short)
 
-  if not search.starts.are_all_tried() { return :starts_untried(found, search.was_cut_short) }
-  if search.was_cut_short { :cut_short(found) } else { :too_few_puzzles(found) }
+  has_untried_starts = not search.starts.are_all_tried()
+  :too_few(Findings { puzzles, was_cut_short: search.was_cut_short, has_untried_starts })
 }
 
 pub spec fn is_as_requested(layout: Layout, request: Request, puzzle: Puzzle) -> Bool {

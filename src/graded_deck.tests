@@ -1,3 +1,4 @@
+import ./deck { layout_has_only }
 import ./layout_file
 import ./parking { CarCount }
 import ./samples { mill, position_of, railway_of, random_layout, wharf }
@@ -46,8 +47,8 @@ test "the seed decides the deck" {
 test "twins count once toward having enough" {
   // Quay to Crane, Crane to Quay and Crane to Shed each have a twin.
   expect pars_of(deal(wharf(), request(cars: 1, cards: 3), 1)) == [4, 4, 4]
-  expect deal(wharf(), request(cars: 1, cards: 4), 1) fails :too_few_puzzles(3)
-  expect deal(wharf(), request(cars: 1, cards: 2), 5) fails :too_few_puzzles(0)
+  expect deal(wharf(), request(cars: 1, cards: 4), 1) fails layout_has_only(3)
+  expect deal(wharf(), request(cars: 1, cards: 2), 5) fails layout_has_only(0)
   expect deal(wharf(), request(cars: 8, cards: 2), 1) fails :no_room
 }
 
@@ -96,7 +97,7 @@ fn nearest_par(pars: [Int], lowest: Int, highest: Int, k: Int, n: Int) -> Int {
 fn check_deck(layout: Layout, request: Request, min_moves: Int) {
   known = every_puzzle(layout, request, min_moves)
   if count_families(known) < request.cards {
-    expect deal(layout, request, min_moves) fails :too_few_puzzles(count_families(known))
+    expect deal(layout, request, min_moves) fails layout_has_only(count_families(known))
 
     // The starts that only counted as tried have nothing more.
     all = samples.every_start(layout, request.cars)
@@ -172,5 +173,5 @@ test "on any fan of two kinds of siding, a refusal has tried every start, since 
 ) {
   // These have up to a million starts, but under 500 once like tracks trade places.
   layout = samples.fan(List.filled(short, 4) + List.filled(long, 9))
-  expect deal(layout, request(cars, 2, seed, max_moves: 0), 1) fails :too_few_puzzles(0)
+  expect deal(layout, request(cars, 2, seed, max_moves: 0), 1) fails layout_has_only(0)
 }

@@ -3,7 +3,7 @@ import cli
 import io
 import system
 import ./card { Card }
-import ./deck { CardCount, Deck, Request, Shortfall }
+import ./deck { CardCount, Deck, Findings, Request, Shortfall }
 import ./grade
 import ./graded_deck
 import ./layout { Layout }
@@ -53,24 +53,27 @@ fn read_layout(file: cli.File) -> LayoutFile {
   }
 }
 
-fn explain(shortfall: Shortfall, layout: Layout) -> Text {
-  match shortfall {
-    :no_room =>
-      "--cars is too high: away from the engine's track, there's room for {layout.parking_room()}"
-    :cut_short(found) =>
-      "--max-positions ended the search, which had found {found.with_noun("puzzle", "puzzles")}"
-    :too_few_puzzles(0) => "found no puzzle: try other --cars, more room, or higher limits"
-    :too_few_puzzles(found) =>
-      "--cards is too high: found only {found.with_noun("puzzle", "puzzles")}"
-    :starts_untried(found, was_cut_short) => {
-      outcome: Text = if was_cut_short {
-        "{explain(:cut_short(found), layout)}, and"
-      } else {
-        "found {found.with_noun("puzzle", "puzzles")}, but"
-      }
+fn explain_findings(findings: Findings) -> Text {
+  found = findings.puzzles.with_noun("puzzle", "puzzles")
+  cut_short = "--max-positions ended the search, which had found {found}"
+  untried = "not every start was tried: try another --seed"
+  match (findings.was_cut_short, findings.has_untried_starts) {
+    (true, true) => "{cut_short}, and {untried}"
+    (true, false) => cut_short
+    (false, true) => "found {found}, but {untried}"
+    (false, false) if findings.puzzles == 0 =>
+      "found no puzzle: try other --cars, more room, or higher limits"
+    (false, false) => "--cards is too high: found only {found}"
+  }
+}
 
-      "{outcome} not every start was tried: try another --seed"
-    }
+fn explain(shortfall: Shortfall, layout: Layout, min_moves: Par?) -> Text {
+  match (shortfall, min_moves) {
+    (:no_room, _) =>
+      "--cars is too high: away from the engine's track, there's room for {layout.parking_room()}"
+    (:too_few(findings), none) => explain_findings(findings)
+    (:too_few(findings), some(lowest)) =>
+      "{explain_findings(findings)} (--min-moves leaves out any par below {lowest})"
   }
 }
 
@@ -84,12 +87,7 @@ fn deal(layout: Layout, options: Options) -> Deck {
       plain_deck.deal(layout, request)
     }
   } catch shortfall {
-    var message = explain(shortfall, layout)
-    if options.min_moves is some(lowest) and shortfall is not :no_room {
-      message.add(" (--min-moves leaves out any par below {lowest})")
-    }
-
-    fail Stop { exit_code: 1, message }
+    fail Stop { exit_code: 1, message: explain(shortfall, layout, options.min_moves) }
   }
 }
 

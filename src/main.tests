@@ -10,7 +10,8 @@ pub fn with_tool(scene: fn()) {
 }
 
 test "a refusal with starts untried says how many puzzles it found" {
-  expect explain(:starts_untried(1, false), samples.wharf())
+  expect explain_findings(Findings { puzzles: 1, has_untried_starts: true })
     == "found 1 puzzle, but not every start was tried: try another --seed"
-  expect explain(:starts_untried(4, true), samples.wharf()).contains("had found 4 puzzles, and not")
+  expect explain_findings(Findings { puzzles: 4, was_cut_short: true, has_untried_starts: true })
+    .contains("had found 4 puzzles, and not")
 }

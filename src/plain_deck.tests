@@ -1,3 +1,4 @@
+import ./deck { layout_has_only }
 import ./layout_file
 import ./parking { CarCount }
 import ./samples { mill, railway_of, random_layout, wharf }
@@ -53,10 +54,10 @@ test "says when the layout can't give what's asked" {
 
   // One car can go from any of the three sidings to either of the others.
   expect deal(wharf(), request(cars: 1, cards: 6)).puzzles.size == 6
-  expect deal(wharf(), request(cars: 1, cards: 7)) fails :too_few_puzzles(6)
+  expect deal(wharf(), request(cars: 1, cards: 7)) fails layout_has_only(6)
 
   lone = layout_file.parse("siding A 3 west of P\nsiding B 3 east of P\nengine A").layout
-  expect deal(lone, request(cars: 2, cards: 1)) fails :too_few_puzzles(0)
+  expect deal(lone, request(cars: 2, cards: 1)) fails layout_has_only(0)
 }
 
 test "the engine's own track has no room for cars, wherever it's listed" {
@@ -140,6 +141,6 @@ test "on any layout, a deck is refused only if there aren't enough puzzles" (
   }
 
   if count < 99 and cars <= layout.parking_room() {
-    expect deal(layout, request(cars, count + 1, seed, max_moves)) fails :too_few_puzzles(count)
+    expect deal(layout, request(cars, count + 1, seed, max_moves)) fails layout_has_only(count)
   }
 }
