@@ -13,38 +13,12 @@ fn card_for(layout: Layout, start: Str, goal: Str) -> Card {
   Card(Puzzle.new(survey, yard(goal)), 7, :a4, Paint {})
 }
 
-// Reads each picture back from the SVG, as the vehicles that stand in each cell of each track.
-// A vehicle that isn't in any cell is left out.
-fn pictures_in(svg: Str, card: Card) -> List<Text> {
-  svg.split_text("<use href=\"#tracks\"/>").list()[1..].map(picture => {
-    var rows = List<Text>()
-    for id, track in card.puzzle.layout.tracks {
-      origin = card.plan.tracks[id].origin
-      var row = ""
-      for cell in 0..track.room {
-        place =
-          "translate({number(origin.x + 20.0 + 40.0 * F64(cell))} {number(origin.y)}) rotate(0)"
-        row.add(match picture.cut_text(place).1?.cut_text("</g>").0 {
-          none => "."
-          some(shape) => if shape.contains("#engine") {
-            "*"
-          } else {
-            shape.trim_suffix("</text>").last_bytes(1)
-          }
-        })
-      }
-
-      rows.push(row)
-    }
-
-    rows.join("|")
-  })
-}
-
 test "the front shows the start, the goal and the par" {
   card = card_for(wharf(), "*|AB||C", "*|BA||C")
   front = card.front()
-  expect pictures_in(front, card) == ["*..|.AB|..|.C", "*..|.BA|..|.C"]
+  expect Sheet.read(front).cells() == ["*..|.AB|..|.C", "*..|.BA|..|.C"]
+  expect Sheet.read(front).rails.map(track => (track.cells[0].x, track.cells[0].y))
+    == card.plan.tracks.map(track => (track.origin.x + 20.0, track.origin.y))
   expect front.contains("Challenge 7 · 3 cars · Can you reach the goal in 10 moves?")
   expect front.contains(">10</text>") and front.contains("Quay <tspan font-weight=\"bold\">(3)")
 }
@@ -87,7 +61,7 @@ test "names can't add markup" {
 test "the back has a picture of every move, and ends at the goal" {
   card = card_for(wharf(), "*|AB||", "*|B|A|")
   back = card.back()
-  expect pictures_in(back, card)
+  expect Sheet.read(back).cells()
     == ["...|*AB|..|..", "*A.|..B|..|..", "...|..B|*A|..", "*..|..B|.A|.."]
   expect back.contains("Pull A to Spur") and back.contains("par 4, with 3 reversals")
 }
@@ -151,8 +125,8 @@ test "a train that's too long goes back to where its move began, and not to a tr
 
 test "the rules allow a train to push on the car that it meets, as the back shows" {
   card = card_for(mill(), "*||A|||", "||*A|||")
-  expect pictures_in(card.front(), card)[0] == "*.|..|A.|..|..|.."
-  expect pictures_in(card.back(), card) == ["..|..|*A|..|..|.."]
+  expect Sheet.read(card.front()).cells()[0] == "*.|..|A.|..|..|.."
+  expect Sheet.read(card.back()).cells() == ["..|..|*A|..|..|.."]
   expect Sheet.read(card.front()).words.join(" ").contains("push them along it")
 }
 

@@ -1,14 +1,9 @@
-import ./deck { layout_has_only }
+import ./deck { layout_has_only, request }
 import ./layout_file
 import ./parking { CarCount }
 import ./samples { mill, position_of, railway_of, random_layout, wharf }
-import ./survey { Limits }
 import ./trades { Ends }
 import ./visitor { Position }
-
-fn request(cars: CarCount, cards: CardCount, seed: Int = 1, max_moves: Size = 24) -> Request {
-  Request { cars, cards, seed, limits: Limits { max_moves, max_positions: 100_000 } }
-}
 
 fn pars_of(deck: Deck) -> List<Int> { deck.puzzles.map(puzzle => puzzle.par()) }
 

@@ -1,14 +1,9 @@
-import ./deck { layout_has_only }
+import ./deck { layout_has_only, request }
 import ./layout_file
-import ./parking { CarCount }
 import ./samples { mill, railway_of, random_layout, wharf }
 import ./survey { Limits }
 import ./visitor { Position }
 import ./yard { Yard }
-
-fn request(cars: CarCount, cards: CardCount, seed: Int = 1, max_moves: Size = 24) -> Request {
-  Request { cars, cards, seed, limits: Limits { max_moves, max_positions: 100_000 } }
-}
 
 fn ends(deck: Deck) -> List<(Yard, Yard)> { deck.puzzles.map(each => (each.start(), each.goal())) }
 

@@ -137,13 +137,15 @@ pub fn every_start(layout: Layout, cars: Int) -> List<List<Text>> {
   ways_to_add(layout, rows, "ABCDEFGHIJKLMNOPQRSTUVWXYZ"[..cars], 0)
 }
 
-// The engine's Lead has room for 4, and faces sidings S1, S2 and so on, which have these rooms.
-pub fn fan_text(rooms: [Int]) -> Text {
+// The engine's Lead faces sidings S1, S2 and so on, which have these rooms.
+pub fn fan_text(rooms: [Int], lead_room: Int = 4) -> Text {
   sidings = List.filled_by(rooms.size, i => "siding S{i + 1} {rooms[i]} east of J\n")
-  "siding Lead 4 west of J\n{sidings.join("")}engine Lead\n"
+  "siding Lead {lead_room} west of J\n{sidings.join("")}engine Lead\n"
 }
 
-pub fn fan(rooms: [Int]) -> Layout { layout_file.parse(fan_text(rooms)).layout }
+pub fn fan(rooms: [Int], lead_room: Int = 4) -> Layout {
+  layout_file.parse(fan_text(rooms, lead_room)).layout
+}
 
 // A layout and a yard as a visitor sees them.
 pub fn railway_of(layout: Layout) -> Railway {

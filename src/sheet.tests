@@ -151,7 +151,13 @@ pub data Rails { line: List<Spot>, cells: List<Spot> }
 
 // A framed picture, with its words from left to right. `waiting` has the vehicles that are shown as
 // waiting on the points, from west to east.
-pub data Panel { words: List<Text>, vehicles: Map<u8, Spot>, waiting: Text, trail: List<Spot> }
+pub data Panel {
+  words: List<Text>,
+  vehicles: Map<u8, Spot>,
+  angles: Map<u8, F64>,
+  waiting: Text,
+  trail: List<Spot>,
+}
 
 // The panels are in reading order, and so are the words that are outside them.
 pub data Sheet { railway: Railway, rails: List<Rails>, panels: List<Panel>, words: List<Text> }
@@ -216,9 +222,9 @@ fn read_panel(frame: Element, page: Element, rails: [Rails]) -> Panel {
 
   expect picture.children[0].attributes["href"] == "#tracks"
 
-  var vehicles = Map<u8, Spot>()
+  var vehicles = Map<u8, Spot>(), angles = Map<u8, F64>()
   for figure in picture.all("g") {
-    [x, y, _] = figure.numbers("transform") else panic("a vehicle has a place and an angle")
+    [x, y, angle] = figure.numbers("transform") else panic("a vehicle has a place and an angle")
     letter: Text = if figure.children[0].attributes.get("href") == "#engine" {
       "*"
     } else {
@@ -227,12 +233,14 @@ fn read_panel(frame: Element, page: Element, rails: [Rails]) -> Panel {
 
     expect letter.size == 1 and not vehicles.has(letter[0])
     vehicles[letter[0]] = Spot { x, y }
+    angles[letter[0]] = angle
   }
 
   words = in_reading_order(page.all("text").filter(text => frame.holds(text.corner())))
   Panel {
     words: words.map(word => word.text),
     vehicles,
+    angles,
     waiting: boxed_vehicles(picture, vehicles),
     trail: picture.all("polyline").flat_map(line => line.points()),
   }
@@ -298,4 +306,18 @@ pub fn Sheet.position_in(self, panel: Panel) -> Position {
   rows = @rails.map(track => panel.row_on(track))
   expect rows.sum(row => row.size) == panel.vehicles.size
   Position { rows }
+}
+
+// Each picture, as in "*..|.AB|..". There are bars between the tracks, and each cell has the
+// vehicle that stands level in its very middle, or else a dot.
+pub fn Sheet.cells(self) -> List<Text> {
+  @panels.map(panel => {
+    rows =
+      @rails.map(track => track.cells.map(cell => panel.vehicle_in(cell) else '.').utf8_lossy())
+    rows.join("|")
+  })
+}
+
+fn Panel.vehicle_in(self, cell: Spot) -> u8? {
+  @vehicles.keys().first_where(letter => @vehicles[letter] == cell and @angles[letter] == 0.0)
 }

@@ -1,6 +1,5 @@
 import random
-import ./layout_file
-import ./samples { mill, random_layout, wharf, yard }
+import ./samples { fan, mill, random_layout, wharf, yard }
 import ./trades { Ends }
 
 // Reads a puzzle such as "*|A| to *||A".
@@ -27,11 +26,6 @@ test "tracks aren't alike if their room, their junctions or their sides differ" 
   expect shape(mill(), "*||A||| to *||||A|") != shape(mill(), "*||A||| to *|||||A")
 }
 
-fn fan(sidings: Int, room: Int) -> Layout {
-  lines = List.filled_by(sidings, id => "siding S{id} {room} east of P\n")
-  layout_file.parse("siding Lead 2 west of P\n{lines.join("")}engine Lead").layout
-}
-
 test "fifteen like tracks are told apart by how their cars go round" {
   shapes = [
     "BCA EFD HIG KLJ NOM",  // five rings of three
@@ -40,7 +34,7 @@ test "fifteen like tracks are told apart by how their cars go round" {
     "BCA EFG HID KLM NOJ",  // one of three, and two of six
   ].map(goal => {
     rows = goal.replace(" ", "").char_list().map(car => "{car}").join("|")
-    shape(fan(15, 1), "*|A|B|C|D|E|F|G|H|I|J|K|L|M|N|O to *|{rows}")
+    shape(fan(List.filled(15, 1), lead_room: 2), "*|A|B|C|D|E|F|G|H|I|J|K|L|M|N|O to *|{rows}")
   })
 
   expect shapes[0] == shapes[1] and Set.of(shapes).size == 3
@@ -85,5 +79,5 @@ test "on any layout, the shapes agree with trying every trade" (seed: Int, cars:
 }
 
 test "with many like tracks, the shapes agree with trying every trade" (seed: Int, cars: Cars) {
-  check_shapes(fan(4, each(1, 2)), cars, seed)
+  check_shapes(fan(List.filled(4, each(1, 2)), lead_room: 2), cars, seed)
 }
