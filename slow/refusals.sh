@@ -2,29 +2,20 @@
 # On large fans, refusing a graded deck takes at most three times as long as dealing one. This takes
 # minutes, so the gate leaves it out. After `stet build`, run it with PROGRAM=$PWD/tmp/main.
 set -eu
+. "$(dirname "$0")/../test/helpers.sh"
 
 folder=$(mktemp -d)
 trap 'rm -rf "$folder"' EXIT
 cd "$folder"
 
-# Prints a run's seconds on the processor, which other work on the machine hardly changes.
-seconds_for() {
-  (set +e; "$PROGRAM" fan.txt --graded "$@" > listed 2> noted; echo $? > code; times > used)
-  awk -F '[ms ]' 'NR == 2 { print 60 * $1 + $2 + 60 * $4 + $5 }' used
-}
-
 check_fan() {
-  rooms=$1 cars=$2 min_moves=$3 message=$4 n=0
-  {
-    echo "siding Lead 4 west of J"
-    for room in $rooms; do echo "siding S$((n += 1)) $room east of J"; done
-    echo "engine Lead"
-  } > fan.txt
+  rooms=$1 cars=$2 min_moves=$3 message=$4
+  fan_layout 4 $rooms > fan.txt
 
-  deck=$(seconds_for --cars "$cars")
+  deck=$(seconds_for fan.txt --graded --cars "$cars")
   test "$(cat code)" -eq 0
 
-  refusal=$(seconds_for --cars "$cars" --min-moves "$min_moves")
+  refusal=$(seconds_for fan.txt --graded --cars "$cars" --min-moves "$min_moves")
   echo "deck: $deck s, refusal: $refusal s, $(cat noted)"
   test "$(cat code)" -eq 1
   grep -q -e "$message" noted

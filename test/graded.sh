@@ -1,23 +1,16 @@
 #!/bin/sh
 # With eight cars on the Inglenook, a graded deck takes at most twice as long as a plain one.
 set -eu
+. "$(dirname "$0")/helpers.sh"
 
-cat > layout.txt <<'END'
-siding Headshunt 4 west of Throat
-siding Goods 5 east of Throat
-siding Coal 3 east of Throat
-siding Cattle 3 east of Throat
-engine Headshunt
-END
+inglenook_layout > layout.txt
 
-# Prints a run's seconds on the processor, which other work on the machine hardly changes.
-seconds_for() {
-  ("$PROGRAM" layout.txt --cars 8 "$@" > listed && times > used)
-  awk -F '[ms ]' 'NR == 2 { print 60 * $1 + $2 + 60 * $4 + $5 }' used
-}
+plain=$(seconds_for layout.txt --cars 8)
+test "$(cat code)" -eq 0
 
-plain=$(seconds_for)
-graded=$(seconds_for --graded)
+graded=$(seconds_for layout.txt --cars 8 --graded)
+test "$(cat code)" -eq 0
+
 echo "plain: $plain s, graded: $graded s"
 awk "BEGIN { exit !(0 < $graded && $graded <= 2 * $plain) }"
 test "$(cut -d ' ' -f 4 listed | tr -d '\n')" = 4,8,12,16,20,24,

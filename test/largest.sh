@@ -1,16 +1,9 @@
 #!/bin/sh
 # Makes the most cards, with the most cars, on the most tracks with the most room.
 set -eu
+. "$(dirname "$0")/helpers.sh"
 
-{
-  echo "siding Lead 20 west of J0"
-  for n in 0 1 2 3 4 5 6; do
-    echo "track Main$n 20 from J$n to J$((n + 1))"
-    echo "track Loop$n 20 from J$n to J$((n + 1))"
-  done
-  echo "siding Neck 20 east of J7"
-  echo "engine Lead"
-} > layout.txt
+largest_layout > layout.txt
 
 "$PROGRAM" layout.txt --cars 26 --cards 99 > listed 2> noted
 test "$(wc -l < listed)" -eq 99
@@ -19,11 +12,7 @@ grep -q 'every par is exact' noted
 test "$(grep -c 'is too small to read easily' noted)" -eq 198
 
 # Fifteen like tracks can trade places in a trillion ways, and one car has only one puzzle on them.
-{
-  echo "siding Lead 20 west of J"
-  for n in $(seq 15); do echo "siding Spur$n 20 east of J"; done
-  echo "engine Lead"
-} > fan.txt
+fan_layout 20 $(yes 20 | head -n 15) > fan.txt
 
 code=0
 "$PROGRAM" fan.txt --cars 1 --graded 2> noted || code=$?

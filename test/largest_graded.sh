@@ -1,16 +1,9 @@
 #!/bin/sh
 # Makes the most graded cards, with the most cars, on the most tracks with the most room.
 set -eu
+. "$(dirname "$0")/helpers.sh"
 
-{
-  echo "siding Lead 20 west of J0"
-  for n in 0 1 2 3 4 5 6; do
-    echo "track Main$n 20 from J$n to J$((n + 1))"
-    echo "track Loop$n 20 from J$n to J$((n + 1))"
-  done
-  echo "siding Neck 20 east of J7"
-  echo "engine Lead"
-} > layout.txt
+largest_layout > layout.txt
 
 # There are seven pairs of like tracks to tell twins by.
 "$PROGRAM" layout.txt --cars 26 --cards 99 --graded > listed 2> noted

@@ -1,14 +1,9 @@
 #!/bin/sh
 # Runs the built program, $PROGRAM, on the classic Inglenook with all eight of its cars.
 set -eu
+. "$(dirname "$0")/helpers.sh"
 
-cat > layout.txt <<'END'
-siding Headshunt 4 west of Throat
-siding Goods 5 east of Throat
-siding Coal 3 east of Throat
-siding Cattle 3 east of Throat
-engine Headshunt
-END
+inglenook_layout > layout.txt
 
 "$PROGRAM" layout.txt --cars 8 --cards 2 > listed
 printf 'card-01: par 24, with 23 reversals\ncard-02: par 24, with 23 reversals\n' | diff - listed
