@@ -1,11 +1,12 @@
 // Draws the two sides of a card, each as an SVG file for one sheet of paper.
 import markup
 import ./caption
+import ./font
 import ./grade { Grade }
-import ./page { title_stretch }
+import ./page { number }
 import ./paint { Paint }
 import ./paper { Paper }
-import ./picture { fitted_size, number }
+import ./picture
 import ./plan { Plan }
 import ./puzzle { Puzzle }
 import ./scene { Scene }
@@ -53,7 +54,7 @@ pub fn Card.new(
   Card { puzzle, number: card_number, paper, paint, is_graded, plan, scenes }
 }
 
-// A part of the sheet, which is 840 by 1188.
+// A part of the page.
 data Area { x: F64, y: F64, width: F64, height: F64 }
 
 fn Area.scale_for(self, plan: Plan) -> F64 {
@@ -85,25 +86,33 @@ fn Card.sheet(self, side: Str, content: Html) -> Text {
   page.svg(@paper, head, content)
 }
 
+// From left to right, the front's banner has the title, any grade's badge, and the par in a circle.
+const front_title_x = 60.0
+const badge_x = 524.0
+const par_x = 736.0
+const par_radius = 50.0
+
 fn badge(grade: Grade) -> Html {
   """
-    <rect x="524" y="54" width="150" height="54" rx="12" fill="{grade.color}"/>
-    <text x="599" y="92" font-size="32" font-weight="bold" text-anchor="middle" fill="#1d1d1b">{grade.word}</text>
+    <rect x="{badge_x}" y="54" width="150" height="54" rx="12" fill="{grade.color}"/>
+    <text x="{badge_x + 75.0}" y="92" font-size="32" font-weight="bold" text-anchor="middle" fill="#1d1d1b">{grade.word}</text>
     """
 }
 
 fn Card.front_heading(self) -> Html {
+  // The title stops a little short of whatever is next to it.
+  title_end = if @is_graded { badge_x - 10.0 } else { par_x - par_radius - 26.0 }
   title = @puzzle.layout.title
-  title_width = if @is_graded { 454.0 } else { 600.0 }
+  title_size = font.fitted_title_size(title, 46.0, title_end - front_title_x)
   grade_badge: Html = if @is_graded { badge(Grade.of(@puzzle.par())) } else { "" }
   cars = @puzzle.start().rows.sum(row => row.size) - 1
   """
-    <rect x="36" y="36" width="768" height="124" rx="10" fill="#1f4d3a"/>
-    <text x="60" y="98" font-family="Georgia, serif" font-size="{fitted_size(title, 46.0, title_width / title_stretch)}" font-weight="bold" fill="#fdf6e0">{title}</text>{grade_badge}
-    <text x="60" y="136" font-size="20" fill="#f1cc62">Challenge {@number} · {cars.with_noun("car", "cars")} · Can you reach the goal in {@puzzle.par().with_noun("move", "moves")}?</text>
-    <circle cx="736" cy="98" r="50" fill="#a5281b" stroke="#f1cc62" stroke-width="4"/>
-    <text x="736" y="80" font-size="17" font-weight="bold" text-anchor="middle" fill="#fdf6e0">PAR</text>
-    <text x="736" y="124" font-size="46" font-weight="bold" text-anchor="middle" fill="#fdf6e0">{@puzzle.par()}</text>
+    {page.banner(top: 36, bottom: 160)}
+    {page.title(title, x: front_title_x, y: 98, size: title_size)}{grade_badge}
+    <text x="{front_title_x}" y="136" font-size="20" fill="#f1cc62">Challenge {@number} · {cars.with_noun("car", "cars")} · Can you reach the goal in {@puzzle.par().with_noun("move", "moves")}?</text>
+    <circle cx="{par_x}" cy="98" r="{par_radius}" fill="#a5281b" stroke="#f1cc62" stroke-width="4"/>
+    <text x="{par_x}" y="80" font-size="17" font-weight="bold" text-anchor="middle" fill="#fdf6e0">PAR</text>
+    <text x="{par_x}" y="124" font-size="46" font-weight="bold" text-anchor="middle" fill="#fdf6e0">{@puzzle.par()}</text>
     """
 }
 
@@ -112,10 +121,10 @@ fn front_picture_area(panel_y: F64) -> Area {
 }
 
 fn Card.front_panel(self, name: Str, scene: Scene, y: F64) -> Html {
-  panel = Area { x: 36.0, y, width: 768.0, height: 360.0 }
+  panel = Area { x: page.margin, y, width: page.content_width, height: 360.0 }
   """
     {panel.frame()}
-    <text x="56" y="{number(y + 36.0)}" font-family="Georgia, serif" font-size="28" font-weight="bold" fill="#1f4d3a">{name}</text>
+    <text x="56" y="{number(y + 36.0)}" font-family="{font.serif}" font-size="28" font-weight="bold" fill="#1f4d3a">{name}</text>
     {@picture(scene, front_picture_area(y))}
     """
 }
@@ -183,13 +192,31 @@ fn Card.move_picture(self, index: Int, panel: Area) -> Html {
   words = caption.of(@puzzle.layout, @puzzle.yards[index], @puzzle.moves[index])
   unit = panel.caption_height()
   baseline = number(panel.y + 0.8 * unit)
-  size = fitted_size(words, 0.54 * unit, panel.width - 1.5 * unit)
+  size = font.fitted_size(words, 0.54 * unit, panel.width - 1.5 * unit)
   """
     {panel.frame()}
     <circle cx="{number(panel.x + 0.62 * unit)}" cy="{number(panel.y + 0.62 * unit)}" r="{number(0.44 * unit)}" fill="#1f4d3a"/>
     <text x="{number(panel.x + 0.62 * unit)}" y="{baseline}" font-size="{number(0.5 * unit)}" font-weight="bold" text-anchor="middle" fill="#fdf6e0">{index + 1}</text>
-    <text x="{number(panel.x + 1.25 * unit)}" y="{baseline}" font-size="{size}">{words}</text>
+    <text x="{number(panel.x + 1.25 * unit)}" y="{baseline}" font-size="{number(size)}">{words}</text>
     {@picture(@scenes[index + 1], panel.below_caption())}
+    """
+}
+
+// On the back's banner, the title begins at the left, and the summary and notes end at the right.
+const back_title_x = 56.0
+const back_notes_x = 786.0
+
+fn Card.back_heading(self) -> Html {
+  // This is the room for "par 24, with 23 reversals", and for any grade before it.
+  summary_width = if @is_graded { 310.0 } else { 240.0 }
+  title = "{@puzzle.layout.title}: solution {@number}"
+  title_size = font.fitted_title_size(title, 26.0, back_notes_x - summary_width - back_title_x)
+  """
+    {page.banner(top: 30, bottom: 98)}
+    {page.title(title, x: back_title_x, y: 64, size: title_size)}
+    <text x="{back_notes_x}" y="52" font-size="17" font-weight="bold" text-anchor="end" fill="#f1cc62">{grade.summary(@puzzle, @is_graded)}</text>
+    <text x="{back_notes_x}" y="71" font-size="13" text-anchor="end" fill="#fdf6e0">Orange shows the way the engine came</text>
+    <text x="{back_notes_x}" y="89" font-size="13" text-anchor="end" fill="#fdf6e0">A vehicle in a dashed box doesn't fit on the train's track, and is waiting on the points</text>
     """
 }
 
@@ -197,26 +224,14 @@ pub fn Card.back(self) -> Text {
   par = @puzzle.par()
   columns = @best_columns()
   pictures = List.filled_by(par, i => @move_picture(i, move_panel(i, par, columns)))
-  title = "{@puzzle.layout.title}: solution {@number}"
-  title_width = if @is_graded { 420.0 } else { 490.0 }
-  @sheet(
-    "back",
-    """
-      <rect x="36" y="30" width="768" height="68" rx="10" fill="#1f4d3a"/>
-      <text x="56" y="64" font-family="Georgia, serif" font-size="{fitted_size(title, 26.0, title_width / title_stretch)}" font-weight="bold" fill="#fdf6e0">{title}</text>
-      <text x="786" y="52" font-size="17" font-weight="bold" text-anchor="end" fill="#f1cc62">{grade.summary(@puzzle, @is_graded)}</text>
-      <text x="786" y="71" font-size="13" text-anchor="end" fill="#fdf6e0">Orange shows the way the engine came</text>
-      <text x="786" y="89" font-size="13" text-anchor="end" fill="#fdf6e0">A vehicle in a dashed box doesn't fit on the train's track, and is waiting on the points</text>
-      {pictures}
-      """,
-  )
+  @sheet("back", "{@back_heading()}\n{pictures}")
 }
 
 // How long the cars of a picture in this area are on the paper, whose whole height the sheet takes.
 fn Card.car_mm(self, area: Area) -> F64 {
   // The file's scale is rounded, which can take a car across the limit for a warning.
   scale = area.written_scale(@plan).to_float() else panic("a scale is written as a number")
-  picture.car_length * scale * @paper.height_mm / 1188.0
+  picture.car_length * scale * @paper.height_mm / page.height
 }
 
 // All the pictures on a side are the same size, so any one of them will do.

@@ -1,9 +1,10 @@
 // Draws track plans and their vehicles as SVG, in the plan's own units.
 import markup
-import unicode
 import ./color { Color }
+import ./font
 import ./layout { Layout, Track }
 import ./line { Line, Point }
+import ./page { number }
 import ./paint { Paint }
 import ./plan { Plan, slot }
 import ./scene { Figure, Scene }
@@ -11,26 +12,6 @@ import ./yard { Vehicle, engine }
 
 // The length of a car's body, not counting its outline.
 pub const car_length = 36.0
-
-pub fn number(value: F64) -> Text { value.to_fixed(2).without_trailing_zeros() }
-
-// The room that a character needs in the card's plain font, at a size of 1. The reader's font isn't
-// known, so these are on the wide side.
-fn letter_width(letter: Char) -> F64 {
-  match letter {
-    ' ' | '(' | ')' | '.' | ',' | ':' | '\'' | '-' => 0.39
-    'M' | 'W' | 'm' | 'w' | '@' | '%' => 1.02
-    'a'..='z' | '0'..='9' => 0.6
-    else => min(0.78 * F64(unicode.char_width(letter)), 1.24)
-  }
-}
-
-pub fn text_width(text: Str) -> F64 { text.char_list().sum(letter_width) }
-
-// Returns `size`, or a smaller font size if the text wouldn't fit in `width`.
-pub fn fitted_size(text: Str, size: F64, width: F64) -> Text {
-  number(min(size, width / max(text_width(text), 1.0)))
-}
 
 fn points(line: Line) -> Text {
   line.points.map(point => "{number(point.x)},{number(point.y)}").join(" ")
@@ -47,9 +28,9 @@ fn standing_room(track: Track, origin: Point, name_width: F64) -> Html {
   }
 
   length = F64(track.room) * slot
-  size = fitted_size("{track.name} ({track.room})", 15.0, name_width)
+  size = font.fitted_size("{track.name} ({track.room})", 15.0, name_width)
   """
-    {cells}<text x="{number(origin.x + length / 2.0)}" y="{number(origin.y - 20.0)}" font-size="{size}" text-anchor="middle" fill="#4a4438">{track.name} <tspan font-weight="bold">({track.room})</tspan></text>
+    {cells}<text x="{number(origin.x + length / 2.0)}" y="{number(origin.y - 20.0)}" font-size="{number(size)}" text-anchor="middle" fill="#4a4438">{track.name} <tspan font-weight="bold">({track.room})</tspan></text>
     """
 }
 

@@ -1,14 +1,17 @@
 // Draws a graded deck's score sheet. It's only given the pars, so it can't give away a move.
 import markup
+import ./font { text_width }
 import ./grade { Grade }
-import ./page { title_stretch }
+import ./page { number }
 import ./paper { Paper }
-import ./picture { number, text_width }
 
 // This is 3.3 mm on Letter, where a page is drawn smallest.
 const smallest_type = 14.0
 
-const title_width = 720.0 / title_stretch
+// The title has the whole banner, but for this much at each end.
+const title_inset = 24.0
+const title_x = page.margin + title_inset
+const title_width = page.content_width - 2.0 * title_inset
 const most_title_lines = 3
 
 // A deck with more cards than this has two tables, side by side.
@@ -27,7 +30,10 @@ fn first_line(title: Str) -> Str {
   var end = 0, width = text_width("…")
   for letter in title.chars {
     width += text_width("{letter}")
-    if width * smallest_type > title_width { return title[..end].cut_last(' ').0 }
+    if width * smallest_type > title_width / font.title_stretch {
+      return title[..end].cut_last(' ').0
+    }
+
     end += letter.utf8_size()
   }
 
@@ -50,18 +56,19 @@ fn title_lines(title: Str) -> List<Text> {
 fn heading(title: Str) -> Html {
   lines = title_lines(title)
   size = if lines.size == 1 {
-    picture.fitted_size(title, 40.0, title_width)
+    font.fitted_title_size(title, 40.0, title_width)
   } else {
-    number(smallest_type)
+    smallest_type
   }
 
-  texts = List<Html>.filled_by(lines.size, i => """
-    <text x="60" y="{86 - 16 * (lines.size - 1 - i)}" font-family="Georgia, serif" font-size="{size}" font-weight="bold" fill="#fdf6e0">{lines[i]}</text>
+  texts = List<Html>.filled_by(lines.size, i => {
+    y = 86 - 16 * (lines.size - 1 - i)
+    "{page.title(lines[i], title_x, y, size)}\n"
+  })
 
-    """)
   """
-    <rect x="36" y="36" width="768" height="96" rx="10" fill="#1f4d3a"/>
-    {texts}<text x="60" y="118" font-size="20" fill="#f1cc62">Score sheet</text>
+    {page.banner(top: 36, bottom: 132)}
+    {texts}<text x="{title_x}" y="118" font-size="20" fill="#f1cc62">Score sheet</text>
     """
 }
 
@@ -93,7 +100,7 @@ fn Row.cells(self, words: [Text], fill: Str) -> Html {
 // `pars` are those of the cards, in order.
 pub fn sheet(title: Str, pars: [Int], paper: Paper) -> Text {
   (tables, width, type_size) = if pars.size <= most_rows_in_one_table {
-    (1, 768.0, 20.0)
+    (1, page.content_width, 20.0)
   } else {
     (2, 378.0, smallest_type)
   }
@@ -103,7 +110,7 @@ pub fn sheet(title: Str, pars: [Int], paper: Paper) -> Text {
 
   var parts: List<Html> = [heading(title)]
   for index, par in pars {
-    x = 36.0 + 390.0 * F64(index / rows)
+    x = page.margin + 390.0 * F64(index / rows)
     if index % rows == 0 {
       top = Row { x, y: 144.0, width, height: 30.0, type_size }
       parts.push(top.cells(columns.map(column => column.0) + ["Name"], "#e8dfca"))
