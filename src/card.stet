@@ -5,6 +5,7 @@ import ./font
 import ./grade { Grade }
 import ./page { number }
 import ./paint { Paint }
+import ./palette
 import ./paper { Paper }
 import ./picture
 import ./plan { Plan }
@@ -65,7 +66,7 @@ fn Area.written_scale(self, plan: Plan) -> Text { @scale_for(plan).to_fixed(4) }
 
 fn Area.frame(self) -> Html {
   """
-    <rect x="{number(@x)}" y="{number(@y)}" width="{number(@width)}" height="{number(@height)}" rx="8" fill="#fffdf7" stroke="#d8cdb4"/>
+    <rect x="{number(@x)}" y="{number(@y)}" width="{number(@width)}" height="{number(@height)}" rx="8" fill="{palette.panel}" stroke="{palette.panel_edge}"/>
     """
 }
 
@@ -95,7 +96,7 @@ const par_radius = 50.0
 fn badge(grade: Grade) -> Html {
   """
     <rect x="{badge_x}" y="54" width="150" height="54" rx="12" fill="{grade.color}"/>
-    <text x="{badge_x + 75.0}" y="92" font-size="32" font-weight="bold" text-anchor="middle" fill="#1d1d1b">{grade.word}</text>
+    <text x="{badge_x + 75.0}" y="92" font-size="32" font-weight="bold" text-anchor="middle" fill="{palette.badge_ink}">{grade.word}</text>
     """
 }
 
@@ -109,10 +110,10 @@ fn Card.front_heading(self) -> Html {
   """
     {page.banner(top: 36, bottom: 160)}
     {page.title(title, x: front_title_x, y: 98, size: title_size)}{grade_badge}
-    <text x="{front_title_x}" y="136" font-size="20" fill="#f1cc62">Challenge {@number} · {cars.with_noun("car", "cars")} · Can you reach the goal in {@puzzle.par().with_noun("move", "moves")}?</text>
-    <circle cx="{par_x}" cy="98" r="{par_radius}" fill="#a5281b" stroke="#f1cc62" stroke-width="4"/>
-    <text x="{par_x}" y="80" font-size="17" font-weight="bold" text-anchor="middle" fill="#fdf6e0">PAR</text>
-    <text x="{par_x}" y="124" font-size="46" font-weight="bold" text-anchor="middle" fill="#fdf6e0">{@puzzle.par()}</text>
+    <text x="{front_title_x}" y="136" font-size="20" fill="{palette.gold}">Challenge {@number} · {cars.with_noun("car", "cars")} · Can you reach the goal in {@puzzle.par().with_noun("move", "moves")}?</text>
+    <circle cx="{par_x}" cy="98" r="{par_radius}" fill="{palette.red}" stroke="{palette.gold}" stroke-width="4"/>
+    <text x="{par_x}" y="80" font-size="17" font-weight="bold" text-anchor="middle" fill="{palette.cream}">PAR</text>
+    <text x="{par_x}" y="124" font-size="46" font-weight="bold" text-anchor="middle" fill="{palette.cream}">{@puzzle.par()}</text>
     """
 }
 
@@ -124,7 +125,7 @@ fn Card.front_panel(self, name: Str, scene: Scene, y: F64) -> Html {
   panel = Area { x: page.margin, y, width: page.content_width, height: 360.0 }
   """
     {panel.frame()}
-    <text x="56" y="{number(y + 36.0)}" font-family="{font.serif}" font-size="28" font-weight="bold" fill="#1f4d3a">{name}</text>
+    <text x="56" y="{number(y + 36.0)}" font-family="{font.serif}" font-size="28" font-weight="bold" fill="{palette.green}">{name}</text>
     {@picture(scene, front_picture_area(y))}
     """
 }
@@ -134,7 +135,7 @@ fn printed_rules() -> Html {
   for i, (lead, rest) in rules {
     y = 939 + 21 * i
     lines.push("""
-      <text x="146" y="{y}" font-size="16" font-weight="bold" text-anchor="end" fill="#a5281b">{lead}</text>
+      <text x="146" y="{y}" font-size="16" font-weight="bold" text-anchor="end" fill="{palette.red}">{lead}</text>
       <text x="160" y="{y}" font-size="16">{rest}</text>
 
       """)
@@ -195,8 +196,8 @@ fn Card.move_picture(self, index: Int, panel: Area) -> Html {
   size = font.fitted_size(words, 0.54 * unit, panel.width - 1.5 * unit)
   """
     {panel.frame()}
-    <circle cx="{number(panel.x + 0.62 * unit)}" cy="{number(panel.y + 0.62 * unit)}" r="{number(0.44 * unit)}" fill="#1f4d3a"/>
-    <text x="{number(panel.x + 0.62 * unit)}" y="{baseline}" font-size="{number(0.5 * unit)}" font-weight="bold" text-anchor="middle" fill="#fdf6e0">{index + 1}</text>
+    <circle cx="{number(panel.x + 0.62 * unit)}" cy="{number(panel.y + 0.62 * unit)}" r="{number(0.44 * unit)}" fill="{palette.green}"/>
+    <text x="{number(panel.x + 0.62 * unit)}" y="{baseline}" font-size="{number(0.5 * unit)}" font-weight="bold" text-anchor="middle" fill="{palette.cream}">{index + 1}</text>
     <text x="{number(panel.x + 1.25 * unit)}" y="{baseline}" font-size="{number(size)}">{words}</text>
     {@picture(@scenes[index + 1], panel.below_caption())}
     """
@@ -214,9 +215,9 @@ fn Card.back_heading(self) -> Html {
   """
     {page.banner(top: 30, bottom: 98)}
     {page.title(title, x: back_title_x, y: 64, size: title_size)}
-    <text x="{back_notes_x}" y="52" font-size="17" font-weight="bold" text-anchor="end" fill="#f1cc62">{grade.summary(@puzzle, @is_graded)}</text>
-    <text x="{back_notes_x}" y="71" font-size="13" text-anchor="end" fill="#fdf6e0">Orange shows the way the engine came</text>
-    <text x="{back_notes_x}" y="89" font-size="13" text-anchor="end" fill="#fdf6e0">A vehicle in a dashed box doesn't fit on the train's track, and is waiting on the points</text>
+    <text x="{back_notes_x}" y="52" font-size="17" font-weight="bold" text-anchor="end" fill="{palette.gold}">{grade.summary(@puzzle, @is_graded)}</text>
+    <text x="{back_notes_x}" y="71" font-size="13" text-anchor="end" fill="{palette.cream}">Orange shows the way the engine came</text>
+    <text x="{back_notes_x}" y="89" font-size="13" text-anchor="end" fill="{palette.cream}">A vehicle in a dashed box doesn't fit on the train's track, and is waiting on the points</text>
     """
 }
 

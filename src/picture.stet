@@ -6,12 +6,26 @@ import ./layout { Layout, Track }
 import ./line { Line, Point }
 import ./page { number }
 import ./paint { Paint }
+import ./palette
 import ./plan { Plan, slot }
 import ./scene { Figure, Scene }
 import ./yard { Vehicle, engine }
 
 // The length of a car's body, not counting its outline.
 pub const car_length = 36.0
+
+const name_color: Str = "#4a4438"
+const sleeper_color: Str = "#b9a583"
+const rail_color: Str = "#4f4b45"
+const ballast_color: Str = "#efe8d6"
+const trail_color: Str = "#f07c12"
+
+// The parts of the engine.
+const frame_color: Str = "#1d1d1b"
+const buffer_beam_color: Str = "#d03a28"
+const boiler_color: Str = "#2f7d54"
+const cab_color: Str = "#56615c"
+const chimney_color: Str = "#111"
 
 fn points(line: Line) -> Text {
   line.points.map(point => "{number(point.x)},{number(point.y)}").join(" ")
@@ -23,20 +37,20 @@ fn standing_room(track: Track, origin: Point, name_width: F64) -> Html {
   for i in 0..track.room {
     x = number(origin.x + F64(i) * slot + 1.0)
     cells.push("""
-      <rect x="{x}" y="{number(origin.y - 16.0)}" width="38" height="32" rx="3" fill="#e8dfca"/>
+      <rect x="{x}" y="{number(origin.y - 16.0)}" width="38" height="32" rx="3" fill="{palette.shading}"/>
       """)
   }
 
   length = F64(track.room) * slot
   size = font.fitted_size("{track.name} ({track.room})", 15.0, name_width)
   """
-    {cells}<text x="{number(origin.x + length / 2.0)}" y="{number(origin.y - 20.0)}" font-size="{number(size)}" text-anchor="middle" fill="#4a4438">{track.name} <tspan font-weight="bold">({track.room})</tspan></text>
+    {cells}<text x="{number(origin.x + length / 2.0)}" y="{number(origin.y - 20.0)}" font-size="{number(size)}" text-anchor="middle" fill="{name_color}">{track.name} <tspan font-weight="bold">({track.room})</tspan></text>
     """
 }
 
 fn buffer_stop(x: F64, y: F64) -> Html {
   """
-    <rect x="{number(x - 2.5)}" y="{number(y - 11.0)}" width="5" height="22" rx="1.5" fill="#a5281b"/>
+    <rect x="{number(x - 2.5)}" y="{number(y - 11.0)}" width="5" height="22" rx="1.5" fill="{palette.red}"/>
     """
 }
 
@@ -60,18 +74,18 @@ pub fn tracks(layout: Layout, plan: Plan) -> Html {
   """
     <g id="lines" fill="none">{lines}</g>
     <g id="tracks">{rooms}
-    <use href="#lines" stroke="#b9a583" stroke-width="16" stroke-dasharray="3 5"/>
-    <use href="#lines" stroke="#4f4b45" stroke-width="9"/>
-    <use href="#lines" stroke="#efe8d6" stroke-width="5.4"/>
+    <use href="#lines" stroke="{sleeper_color}" stroke-width="16" stroke-dasharray="3 5"/>
+    <use href="#lines" stroke="{rail_color}" stroke-width="9"/>
+    <use href="#lines" stroke="{ballast_color}" stroke-width="5.4"/>
     {buffers}</g>
     <g id="engine">
-    <rect x="-18" y="-13" width="36" height="26" rx="3" fill="#1d1d1b"/>
-    <rect x="-18" y="-13" width="3" height="26" fill="#d03a28"/>
-    <rect x="15" y="-13" width="3" height="26" fill="#d03a28"/>
-    <rect x="-6" y="-8" width="20" height="16" rx="5" fill="#2f7d54"/>
-    <rect x="-14" y="-11" width="11" height="22" rx="2" fill="#56615c"/>
-    <circle cx="2" r="3" fill="#f1cc62"/>
-    <circle cx="9.5" r="3" fill="#111" stroke="#f1cc62" stroke-width="1"/>
+    <rect x="-18" y="-13" width="36" height="26" rx="3" fill="{frame_color}"/>
+    <rect x="-18" y="-13" width="3" height="26" fill="{buffer_beam_color}"/>
+    <rect x="15" y="-13" width="3" height="26" fill="{buffer_beam_color}"/>
+    <rect x="-6" y="-8" width="20" height="16" rx="5" fill="{boiler_color}"/>
+    <rect x="-14" y="-11" width="11" height="22" rx="2" fill="{cab_color}"/>
+    <circle cx="2" r="3" fill="{palette.gold}"/>
+    <circle cx="9.5" r="3" fill="{chimney_color}" stroke="{palette.gold}" stroke-width="1"/>
     </g>
     """
 }
@@ -79,7 +93,7 @@ pub fn tracks(layout: Layout, plan: Plan) -> Html {
 fn car(letter: Vehicle, body: Color) -> Html {
   label = "{Char(letter)}"
   """
-    <rect x="{-car_length / 2.0}" y="-13" width="{car_length}" height="26" rx="4" fill="{body}" stroke="#2b2925" stroke-width="1.5"/><text y="7.5" font-size="21" font-weight="bold" text-anchor="middle" fill="{color.for_letter_on(body)}">{label}</text>
+    <rect x="{-car_length / 2.0}" y="-13" width="{car_length}" height="26" rx="4" fill="{body}" stroke="{palette.ink}" stroke-width="1.5"/><text y="7.5" font-size="21" font-weight="bold" text-anchor="middle" fill="{color.for_letter_on(body)}">{label}</text>
     """
 }
 
@@ -107,8 +121,8 @@ fn vehicle(figure: Figure, paint: Paint) -> Html {
 fn trail(line: Line) -> Html {
   start = line.points[0]
   """
-    <polyline points="{points(line)}" fill="none" stroke="#f07c12" stroke-width="10" stroke-linejoin="round"/>
-    <circle cx="{number(start.x)}" cy="{number(start.y)}" r="8" fill="#fff" stroke="#f07c12" stroke-width="5"/>
+    <polyline points="{points(line)}" fill="none" stroke="{trail_color}" stroke-width="10" stroke-linejoin="round"/>
+    <circle cx="{number(start.x)}" cy="{number(start.y)}" r="8" fill="{palette.white}" stroke="{trail_color}" stroke-width="5"/>
 
     """
 }

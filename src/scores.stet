@@ -3,6 +3,7 @@ import markup
 import ./font { text_width }
 import ./grade { Grade }
 import ./page { number }
+import ./palette
 import ./paper { Paper }
 
 // This is 3.3 mm on Letter, where a page is drawn smallest.
@@ -68,7 +69,7 @@ fn heading(title: Str) -> Html {
 
   """
     {page.banner(top: 36, bottom: 132)}
-    {texts}<text x="{title_x}" y="118" font-size="20" fill="#f1cc62">Score sheet</text>
+    {texts}<text x="{title_x}" y="118" font-size="20" fill="{palette.gold}">Score sheet</text>
     """
 }
 
@@ -83,7 +84,7 @@ fn Row.cells(self, words: [Text], fill: Str) -> Html {
   var cells = List<Html>(), x = @x
   for at, width in widths {
     cells.push("""
-      <rect x="{number(x)}" y="{number(@y)}" width="{number(width)}" height="{number(@height)}" fill="{fill}" stroke="#857a62"/>
+      <rect x="{number(x)}" y="{number(@y)}" width="{number(width)}" height="{number(@height)}" fill="{fill}" stroke="{palette.table_edge}"/>
       """)
     if words.get(at) is some(word) {
       cells.push("""
@@ -113,11 +114,11 @@ pub fn sheet(title: Str, pars: [Int], paper: Paper) -> Text {
     x = page.margin + 390.0 * F64(index / rows)
     if index % rows == 0 {
       top = Row { x, y: 144.0, width, height: 30.0, type_size }
-      parts.push(top.cells(columns.map(column => column.0) + ["Name"], "#e8dfca"))
+      parts.push(top.cells(columns.map(column => column.0) + ["Name"], palette.shading))
     }
 
     row = Row { x, y: 174.0 + height * F64(index % rows), width, height, type_size }
-    parts.push(row.cells(["{index + 1}", Grade.of(par).word, "{par}"], "#fff"))
+    parts.push(row.cells(["{index + 1}", Grade.of(par).word, "{par}"], palette.white))
   }
 
   page.svg(paper, "<title>{title}, score sheet</title>", Html.join(parts))
