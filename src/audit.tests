@@ -1,6 +1,6 @@
 // Checks a card from its two SVG files alone: a visitor sets out the start that's on the front, and
 // follows the captions on the back.
-import ./sheet { Panel, Sheet, Spot }
+import ./printout { Panel, PrintedSide, Spot }
 import ./visitor { Position, Railway, Run }
 
 // What a card turned out to be.
@@ -44,21 +44,21 @@ fn caption_for(railway: Railway, run: Run) -> Text {
 }
 
 // Whether a train that makes this run may be here, without meeting cars on some other track.
-fn is_on_clear_rails(spot: Spot, sheet: Sheet, now: Position, run: Run) -> Bool {
-  any id, track in sheet.rails {
+fn is_on_clear_rails(spot: Spot, side: PrintedSide, now: Position, run: Run) -> Bool {
+  any id, track in side.rails {
     (id == now.engine_track() or id == run.to or now.rows[id].is_empty()) and spot.is_on(track.line)
   }
 }
 
 // The track holds the head of the row, as far as it has room. The rest is coupled on behind.
-fn check_train(sheet: Sheet, now: Position, run: Run, picture: Panel) {
+fn check_train(side: PrintedSide, now: Position, run: Run, picture: Panel) {
   row = run.after.rows[run.to]
-  room = sheet.railway.tracks[run.to].room
+  room = side.railway.tracks[run.to].room
   inside = if run.is_eastward { row.last_bytes(room) } else { row.first_bytes(room) }
-  expect picture.row_on(sheet.rails[run.to]) == inside
+  expect picture.row_on(side.rails[run.to]) == inside
 
   spots = row.bytes.map(letter => picture.vehicles[letter])
-  expect spots.all(spot => is_on_clear_rails(spot, sheet, now, run))
+  expect spots.all(spot => is_on_clear_rails(spot, side, now, run))
   for i in 1..spots.size {
     expect spots[i - 1].x < spots[i].x and 36.0 < spots[i - 1].distance_to(spots[i]) < 40.05
   }
@@ -66,16 +66,16 @@ fn check_train(sheet: Sheet, now: Position, run: Run, picture: Panel) {
 
 // No track shows more vehicles standing on it than it has room for. Those that don't fit are shown
 // as waiting on the points, and no others are.
-fn check_room(sheet: Sheet, run: Run, picture: Panel) {
-  for id, track in sheet.rails {
+fn check_room(side: PrintedSide, run: Run, picture: Panel) {
+  for id, track in side.rails {
     standing = picture.vehicles.count(
       (letter, spot) => spot.is_on(track.line) and not picture.waiting.bytes.has(letter)
     )
-    expect standing <= sheet.railway.tracks[id].room
+    expect standing <= side.railway.tracks[id].room
   }
 
   row = run.after.rows[run.to]
-  excess = max(row.size - sheet.railway.tracks[run.to].room, 0)
+  excess = max(row.size - side.railway.tracks[run.to].room, 0)
   tail = if run.is_eastward { row.first_bytes(excess) } else { row.last_bytes(excess) }
   expect picture.waiting == tail
 }
@@ -91,18 +91,18 @@ fn check_motion(run: Run, before: Panel, after: Panel) {
 }
 
 // The orange line leads along the rails from where the engine was to where it is.
-fn check_trail(sheet: Sheet, now: Position, run: Run, before: Panel, after: Panel) {
+fn check_trail(side: PrintedSide, now: Position, run: Run, before: Panel, after: Panel) {
   trail = after.trail
   expect trail[0].is_at(before.vehicles['*']) and trail[trail.size - 1].is_at(after.vehicles['*'])
   for i in 1..trail.size {
     (a, b) = (trail[i - 1], trail[i])
     expect a.is_at(b) or (a.x < b.x) == run.is_eastward
-    expect is_on_clear_rails(Spot { x: (a.x + b.x) / 2.0, y: (a.y + b.y) / 2.0 }, sheet, now, run)
+    expect is_on_clear_rails(Spot { x: (a.x + b.x) / 2.0, y: (a.y + b.y) / 2.0 }, side, now, run)
   }
 }
 
 // Makes each move on the back. A caption has to name exactly one move that the card allows.
-fn follow(back: Sheet, start: Position, start_picture: Panel) -> List<Run> {
+fn follow(back: PrintedSide, start: Position, start_picture: Panel) -> List<Run> {
   var now = start, before = start_picture, runs = List<Run>()
   for picture in back.panels {
     [number, caption] = picture.words else panic("a move has a number and a caption")
@@ -122,8 +122,8 @@ fn follow(back: Sheet, start: Position, start_picture: Panel) -> List<Run> {
 }
 
 fn check_words(
-  front: Sheet,
-  back: Sheet,
+  front: PrintedSide,
+  back: PrintedSide,
   title: Str,
   number: Int,
   is_graded: Bool,
@@ -155,7 +155,7 @@ pub fn check_card(
   number: Int,
   is_graded: Bool = false,
 ) -> Solved {
-  (front, back) = (Sheet.read(front_svg), Sheet.read(back_svg))
+  (front, back) = (PrintedSide.read(front_svg), PrintedSide.read(back_svg))
   expect front.railway == back.railway and front.rails == back.rails
   expect front.panels.map(panel => panel.words.join(" ")) == ["Start", "Goal"]
   expect front.panels.all(panel => panel.trail.is_empty() and panel.waiting.is_empty())

@@ -1,4 +1,4 @@
-// Draws the two sides of a card, each as an SVG file for one sheet of paper.
+// Draws the two sides of a card, each as one page.
 import markup
 import ./caption
 import ./font
@@ -12,7 +12,7 @@ import ./plan { Plan }
 import ./puzzle { Puzzle }
 import ./scene { Scene }
 
-// A short puzzle on a small layout would look like a toy if it filled the sheet.
+// A short puzzle on a small layout would look like a toy if it filled the page.
 const largest_scale = 1.7
 
 // Par only holds if these words allow no more than rulebook.stet does. visitor.tests plays by them.
@@ -79,7 +79,7 @@ fn Card.picture(self, scene: Scene, area: Area) -> Html {
   "<g transform=\"{place}\">{picture.scene(scene, @paint)}</g>\n"
 }
 
-fn Card.sheet(self, side: Str, content: Html) -> Text {
+fn Card.page_with(self, side: Str, content: Html) -> Text {
   head: Html = """
     <title>{@puzzle.layout.title}, card {@number}, {side}</title>
     <defs>{picture.tracks(@puzzle.layout, @plan)}</defs>
@@ -145,7 +145,7 @@ fn printed_rules() -> Html {
 }
 
 pub fn Card.front(self) -> Text {
-  @sheet(
+  @page_with(
     "front",
     """
       {@front_heading()}
@@ -225,10 +225,10 @@ pub fn Card.back(self) -> Text {
   par = @puzzle.par()
   columns = @best_columns()
   pictures = List.filled_by(par, i => @move_picture(i, move_panel(i, par, columns)))
-  @sheet("back", "{@back_heading()}\n{pictures}")
+  @page_with("back", "{@back_heading()}\n{pictures}")
 }
 
-// How long the cars of a picture in this area are on the paper, whose whole height the sheet takes.
+// How long the cars of a picture in this area are on the paper, whose whole height the page takes.
 fn Card.car_mm(self, area: Area) -> F64 {
   // The file's scale is rounded, which can take a car across the limit for a warning.
   scale = area.written_scale(@plan).to_float() else panic("a scale is written as a number")

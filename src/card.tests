@@ -1,12 +1,12 @@
 import random
 import ./audit { Solved, check_card }
+import ./color
 import ./layout { Layout }
 import ./layout_file
 import ./lettering { collisions, random_word }
+import ./printout { PrintedSide }
 import ./samples { mill, position_of, railway_of, random_layout, random_yard, wharf, yard }
-import ./sheet { Sheet }
 import ./survey { Limits, Survey }
-import ./color
 
 fn card_for(layout: Layout, start: Str, goal: Str) -> Card {
   survey = Survey.explore(layout, yard(start), Limits { max_moves: 30, max_positions: 100_000 })
@@ -16,8 +16,8 @@ fn card_for(layout: Layout, start: Str, goal: Str) -> Card {
 test "the front shows the start, the goal and the par" {
   card = card_for(wharf(), "*|AB||C", "*|BA||C")
   front = card.front()
-  expect Sheet.read(front).cells() == ["*..|.AB|..|.C", "*..|.BA|..|.C"]
-  expect Sheet.read(front).rails.map(track => (track.cells[0].x, track.cells[0].y))
+  expect PrintedSide.read(front).cells() == ["*..|.AB|..|.C", "*..|.BA|..|.C"]
+  expect PrintedSide.read(front).rails.map(track => (track.cells[0].x, track.cells[0].y))
     == card.plan.tracks.map(track => (track.origin.x + 20.0, track.origin.y))
   expect front.contains("Challenge 7 · 3 cars · Can you reach the goal in 10 moves?")
   expect front.contains(">10</text>") and front.contains("Quay <tspan font-weight=\"bold\">(3)")
@@ -38,7 +38,7 @@ test "on any layout, the front has the tracks, and the start above the goal" (
   cars: Cars,
 ) {
   card = random_card(random_layout(seed), seed, cars)
-  front = Sheet.read(card.front())
+  front = PrintedSide.read(card.front())
   expect front.railway == railway_of(card.puzzle.layout)
   expect front.panels.map(panel => (panel.words.join(" "), front.position_in(panel)))
     == [("Start", position_of(card.puzzle.start())), ("Goal", position_of(card.puzzle.goal()))]
@@ -61,7 +61,7 @@ test "names can't add markup" {
 test "the back has a picture of every move, and ends at the goal" {
   card = card_for(wharf(), "*|AB||", "*|B|A|")
   back = card.back()
-  expect Sheet.read(back).cells()
+  expect PrintedSide.read(back).cells()
     == ["...|*AB|..|..", "*A.|..B|..|..", "...|..B|*A|..", "*..|..B|.A|.."]
   expect back.contains("Pull A to Spur") and back.contains("par 4, with 3 reversals")
 }
@@ -69,7 +69,7 @@ test "the back has a picture of every move, and ends at the goal" {
 test "a painted car has its color in every picture, and the others keep theirs" {
   paint = Paint { given: Map.of_pairs([(u8('B'), color.Color("#102030"))]) }
   card = Card { ..card_for(wharf(), "*|AB||C", "*|BA||C"), paint }
-  expect sheet.car_colors(each(card.front(), card.back()))
+  expect printout.car_colors(each(card.front(), card.back()))
     == ["A #f2705f", "B #102030", "C #6db7ec"]
 }
 
@@ -95,9 +95,9 @@ test "the back shows a train on the points, at either end of a loop" {
 test "a waiting vehicle's box stands out in gray, and its car keeps its color" {
   paint = Paint { given: Map.of_pairs([(u8('A'), color.Color("#000000"))]) }
   back = Card { ..card_for(wharf(), "*A||BC|", "*AB||C|"), paint }.back()
-  expect Sheet.read(back).panels.map(panel => panel.waiting) == ["*A", ""]
-  expect sheet.car_colors(back) == ["A #000000", "B #f7c948", "C #6db7ec"]
-  for box in sheet.parse(back).all("g")[0].all("rect") {
+  expect PrintedSide.read(back).panels.map(panel => panel.waiting) == ["*A", ""]
+  expect printout.car_colors(back) == ["A #000000", "B #f7c948", "C #6db7ec"]
+  for box in printout.parse(back).all("g")[0].all("rect") {
     expect lettering.contrast(box.attributes["stroke"], box.attributes["fill"]) >= 7.0
     expect box.number("stroke-width") >= 3.0
   }
@@ -120,14 +120,14 @@ test "a train that's too long goes back to where its move began, and not to a tr
   // It would take one move fewer if the engine could back out of Stub and stop on Main.
   card = card_for(layout, "*|AB||", "*|A|B|")
   expect audited(card).par() == 4
-  expect Sheet.read(card.front()).words.join(" ").contains("the track where this one began")
+  expect PrintedSide.read(card.front()).words.join(" ").contains("the track where this one began")
 }
 
 test "the rules allow a train to push on the car that it meets, as the back shows" {
   card = card_for(mill(), "*||A|||", "||*A|||")
-  expect Sheet.read(card.front()).cells()[0] == "*.|..|A.|..|..|.."
-  expect Sheet.read(card.back()).cells() == ["..|..|*A|..|..|.."]
-  expect Sheet.read(card.front()).words.join(" ").contains("push them along it")
+  expect PrintedSide.read(card.front()).cells()[0] == "*.|..|A.|..|..|.."
+  expect PrintedSide.read(card.back()).cells() == ["..|..|*A|..|..|.."]
+  expect PrintedSide.read(card.front()).words.join(" ").contains("push them along it")
 }
 
 test "a title in capitals stays clear of the par" {
@@ -179,13 +179,13 @@ test "both sides show the grade, and on the front it's large and stands out in g
 test "on any layout, a grade leaves the pictures as they were" (seed: Int, cars: Cars) {
   plain = random_card(random_layout(seed), seed, cars)
   graded = Card { ..plain, is_graded: true }
-  expect sheet.parse(graded.front()).all("g") == sheet.parse(plain.front()).all("g")
-  expect sheet.parse(graded.back()).all("g") == sheet.parse(plain.back()).all("g")
+  expect printout.parse(graded.front()).all("g") == printout.parse(plain.front()).all("g")
+  expect printout.parse(graded.back()).all("g") == printout.parse(plain.back()).all("g")
 }
 
 type Count = Int where 1 <= it <= 300
 
-test "the panels stay on the sheet and apart, however many there are" (
+test "the panels stay on the page and apart, however many there are" (
   count: Count,
   columns: Count,
 ) {
@@ -203,7 +203,7 @@ test "a car is measured at the scale that's saved, when rounding takes it across
   (paper, scale) = each((Paper.a4, 0.33334), (Paper.letter, 0.35434))
   card = Card { ..card_for(wharf(), "*|A||", "*||A|"), paper }
   area = Area { x: 0.0, y: 0.0, width: card.plan.width * scale, height: 1000.0 }
-  [saved] = sheet.car_lengths(card.sheet("front", card.picture(card.scenes[0], area)))
+  [saved] = printout.car_lengths(card.page_with("front", card.picture(card.scenes[0], area)))
     else panic("there's one car")
   expect 2.999 < saved < 3.0 and (card.car_mm(area) - saved).abs() < 1e-9
 }

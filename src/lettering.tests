@@ -1,7 +1,7 @@
 // Checks that the words on one side of a card can be read, by measuring them in real fonts, and the
 // cars' letters against their colors.
 import random
-import ./sheet { Element }
+import ./printout { Element }
 
 // The width of each character from the space to the tilde, in thousandths of the font's size. The
 // first two are Arial's. The third is DejaVu Serif's, a wide stand-in where there's no Georgia.
@@ -105,7 +105,7 @@ fn Bounds.holds(self, other: Bounds) -> Bool {
 
 // Lists the words that run into others, or across the edge of a frame, a banner or a badge.
 pub fn collisions(svg: Str) -> List<Text> {
-  page = sheet.parse(svg)
+  page = printout.parse(svg)
   names = page.all("defs").flat_map(definitions => definitions.with_id("tracks").all("text"))
   var texts = page.all("text").map(text => (text.text, Bounds.of_text(text)))
   for picture in page.all("g") {
@@ -154,7 +154,7 @@ test "contrast is measured as WCAG does" {
 // The size of a text that's just `word`, and its contrast with the last shape that's drawn under
 // it.
 pub fn size_and_contrast(svg: Str, word: Str) -> (F64, F64) {
-  page = sheet.parse(svg)
+  page = printout.parse(svg)
   at = page.children.find_where(child => child.text == word) else panic("{word} is missing")
   text = page.children[at]
   under = page.children[..at].last_where(
@@ -165,7 +165,7 @@ pub fn size_and_contrast(svg: Str, word: Str) -> (F64, F64) {
 
 // The letter of each car in each picture, and its contrast with the body that it's drawn over.
 pub fn car_contrasts(svg: Str) -> List<(Text, F64)> {
-  sheet.parse(svg).all("g").flat_map(picture => picture.cars()).map(car => {
+  printout.parse(svg).all("g").flat_map(picture => picture.cars()).map(car => {
     expect car.children.map(child => child.name) == ["rect", "text"]
     (car.text, contrast(car.children[0].attributes["fill"], car.children[1].attributes["fill"]))
   })

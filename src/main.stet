@@ -101,13 +101,13 @@ pub proof fn paper_never_changes_the_deck(layout: Layout, options: Options, pape
 
 fn card_name(number: Int) -> Text { "card-{number.zero_pad(2)}" }
 
-fn sheet_file(folder: Path) -> Path { "{folder}/card-scores.svg" }
+fn score_sheet_file(folder: Path) -> Path { "{folder}/card-scores.svg" }
 
 // Returns the names of the files whose cars are too small to read easily.
 fn save(deck: Deck, title: Str, paper: Paper, paint: Paint, folder: Path) -> List<Text> {
   // A score sheet goes before any card changes, and comes after them all, so it's never out of
   // date.
-  claim before io.save(_, _, _) { io.remove(sheet_file(folder), _) returned _ }
+  claim before io.save(_, _, _) { io.remove(score_sheet_file(folder), _) returned _ }
   claim before scores.sheet(_, pars, _) {
     io.save.calls.size == 2 * deck.puzzles.size
       and io.save never failed
@@ -116,7 +116,7 @@ fn save(deck: Deck, title: Str, paper: Paper, paint: Paint, folder: Path) -> Lis
 
   io.make_folders(folder)
   _lock = io.lock("{folder}/")
-  io.remove(sheet_file(folder))
+  io.remove(score_sheet_file(folder))
 
   var too_small = List<Text>()
   for index, puzzle in deck.puzzles {
@@ -133,7 +133,7 @@ fn save(deck: Deck, title: Str, paper: Paper, paint: Paint, folder: Path) -> Lis
 
   if deck.is_graded {
     pars = deck.puzzles.map(puzzle => puzzle.par())
-    io.save(sheet_file(folder), scores.sheet(title, pars, paper))
+    io.save(score_sheet_file(folder), scores.sheet(title, pars, paper))
   }
 
   too_small

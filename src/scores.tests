@@ -1,11 +1,11 @@
 import random
 import ./deck { CardCount }
 import ./lettering { collisions }
-import ./sheet as saved
+import ./printout
 
 // The lines of the title, as they're printed.
 fn title_on(svg: Str) -> List<Text> {
-  saved.parse(svg)
+  printout.parse(svg)
     .all("text")
     .filter(text => text.attributes.has("font-family"))
     .map(text => text.text)
@@ -14,7 +14,7 @@ fn title_on(svg: Str) -> List<Text> {
 test "has the title, and a row for each card, with two blanks" {
   svg = sheet("Pocket <Wharf>", [8, 9, 16, 17], :a4)
   expect title_on(svg) == ["Pocket <Wharf>"]
-  expect saved.table_rows(svg) == [
+  expect printout.table_rows(svg) == [
     "Card|Grade|Par|Best score|Name",
     "1|Easy|8||",
     "2|Medium|9||",
@@ -23,17 +23,18 @@ test "has the title, and a row for each card, with two blanks" {
   ]
 
   // It has no other words, and no pictures.
-  expect saved.parse(svg).all("text").size == 2 + 5 + 4 * 3 and saved.parse(svg).all("g") == []
+  expect printout.parse(svg).all("text").size == 2 + 5 + 4 * 3
+    and printout.parse(svg).all("g") == []
 }
 
 test "any number of cards fits on one page, in order, in type of at least 3 mm" {
   (count, paper) = (each(2, 17, 18, 30, 31, 32, 98, 99), each(Paper.all))
   (par, word) = each((16, "Medium"), (9999, "Hard"))
   svg = sheet("Pocket Wharf", List.filled(count, par), paper)
-  expect saved.table_rows(svg).filter(row => not row.starts_with("Card"))
+  expect printout.table_rows(svg).filter(row => not row.starts_with("Card"))
     == List.filled_by(count, i => "{i + 1}|{word}|{par}||")
-  expect collisions(svg) == [] and saved.smallest_type_mm(svg) >= 3.0
-  expect saved.parse(svg).all("rect")[2..].all(cell => {
+  expect collisions(svg) == [] and printout.smallest_type_mm(svg) >= 3.0
+  expect printout.parse(svg).all("rect")[2..].all(cell => {
     cell.number("x") + cell.number("width") < 822.0
       and cell.number("y") + cell.number("height") < 1170.0
   })
@@ -60,7 +61,7 @@ test "with any title, the words stay apart and in their places, and are at least
   for _ in 0..words { parts.push(lettering.random_word(edit rng)) }
 
   svg = sheet(parts.join(" "), List.filled_by(count, i => i + 1), paper)
-  expect collisions(svg) == [] and saved.smallest_type_mm(svg) >= 3.0
+  expect collisions(svg) == [] and printout.smallest_type_mm(svg) >= 3.0
 
   (whole, shown) = (parts.join(""), title_on(svg).join("").replace(" ", ""))
   expect shown == whole

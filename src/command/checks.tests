@@ -1,7 +1,7 @@
 // What the tests of the whole command share: what a run should print, and reading what it saved.
 import server/scenarios { CommandResult, read_file, run_command, write_file }
 import ../audit { Solved }
-import ../sheet
+import ../printout
 
 // The ranges of generated options.
 pub type Few = Int where 1 <= it <= 5
@@ -52,12 +52,12 @@ pub fn saved_cards(title: Str, count: Int, listed: Str, is_graded: Bool = false)
 // Expects any saved score sheet to agree with the saved cards, and returns how many it lists.
 pub fn checked_scores(title: Str) -> Int? {
   svg = try read_file("cards/card-scores.svg")
-  rows = sheet.table_rows(svg).filter(row => not row.starts_with("Card"))
+  rows = printout.table_rows(svg).filter(row => not row.starts_with("Card"))
   for index, row in rows {
     card = saved_card(title, index + 1, is_graded: true)
     expect row == "{index + 1}|{card.grade()}|{card.par()}||"
   }
 
-  expect sheet.parse(svg).all("text")[0].text == title
+  expect printout.parse(svg).all("text")[0].text == title
   rows.size
 }

@@ -5,8 +5,8 @@ import ../layout { Room }
 import ../lettering
 import ../main { with_tool }
 import ../paper { Paper }
+import ../printout
 import ../samples
-import ../sheet
 import ./checks { Few, check_listed, saved_sides }
 
 // Expects that every side of these cards has just these cars, each in one color, with letters that
@@ -15,7 +15,7 @@ fn check_colors(cards: Int, colors: [Text]) {
   sides = saved_sides(cards)
   expect sides.size == 2 * cards
   for (_, svg) in sides {
-    expect sheet.car_colors(svg) == colors
+    expect printout.car_colors(svg) == colors
     expect lettering.car_contrasts(svg).filter(((_, contrast)) => contrast < 4.5) == []
   }
 }
@@ -119,7 +119,7 @@ test "on any layout, colors change the cars' bodies and letters, and nothing els
     [plain, painted] = ["", car_lines(colors)].map(lines => {
       write_file("layout", text + lines)
       result = run_command("layout {options}{if is_graded { " --graded" } else { "" }}")
-      sides = saved_sides(2).map(((name, svg)) => (name, sheet.unpainted(svg)))
+      sides = saved_sides(2).map(((name, svg)) => (name, printout.unpainted(svg)))
       (result, sides, read_file("cards/card-scores.svg"))
     }) else panic("there are two runs")
 

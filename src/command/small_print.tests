@@ -3,8 +3,8 @@ import server/scenarios { run_command, write_file }
 import ../layout { Room }
 import ../main { with_tool }
 import ../paper { Paper }
+import ../printout
 import ../samples
-import ../sheet
 import ./checks { Few, check_listed, saved_sides }
 
 fn warning(file: Str) -> Text {
@@ -13,7 +13,7 @@ fn warning(file: Str) -> Text {
 
 // The warnings that the saved files call for, from measuring their cars.
 fn warnings_due(cards: Int) -> Text {
-  small = saved_sides(cards).filter(((_, svg)) => sheet.car_lengths(svg).any(mm => mm < 3.0))
+  small = saved_sides(cards).filter(((_, svg)) => printout.car_lengths(svg).any(mm => mm < 3.0))
   small.map(((name, _)) => warning(name)).join("")
 }
 

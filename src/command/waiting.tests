@@ -1,8 +1,8 @@
 // How a card shows and allows a train that waits on the points.
 import server/scenarios { read_file, run_command, write_file }
 import ../main { with_tool }
+import ../printout
 import ../samples
-import ../sheet
 import ./checks { check_listed, saved_card }
 
 test "a back shows which vehicles don't fit on a short track beside a long one" with scenarios {
@@ -16,7 +16,7 @@ test "a back shows which vehicles don't fit on a short track beside a long one" 
       "par 20, with 17 reversals",
     ])
 
-    back = sheet.Sheet.read(read_file("cards/card-05-back.svg") else panic("no back"))
+    back = printout.PrintedSide.read(read_file("cards/card-05-back.svg") else panic("no back"))
     shown = back.panels.map(panel => "{panel.words.join(" ")}: {panel.waiting}")
     expect shown[2] == "3 Push A B to Loop: *AB" and shown[3] == "4 Pull A B D to Lead: "
     expect shown[13] == "14 Push A E D C to Neck: *AED"
@@ -28,7 +28,7 @@ test "a front allows the long tail that its par needs" with scenarios {
   with_tool(() => {
     write_file("layout", samples.loop_text)
     expect run_command("layout").exit_code == 0
-    front = sheet.Sheet.read(read_file("cards/card-05-front.svg") else panic("no front"))
+    front = printout.PrintedSide.read(read_file("cards/card-05-front.svg") else panic("no front"))
     expect front.words.join(" ").contains(
       "tail may be any length, even reaching back onto the track that the train came from"
     )

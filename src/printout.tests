@@ -1,5 +1,5 @@
-// Reads one side of a card back from its SVG, by where things are on the page. It uses none of the
-// code that drew it.
+// Reads a card's side or the score sheet back from its SVG, by where things are on the page. It
+// uses none of the code that drew it.
 import ./visitor { Position, Railway, Stretch }
 
 // `text` is all the text inside the element.
@@ -160,7 +160,12 @@ pub data Panel {
 }
 
 // The panels are in reading order, and so are the words that are outside them.
-pub data Sheet { railway: Railway, rails: List<Rails>, panels: List<Panel>, words: List<Text> }
+pub data PrintedSide {
+  railway: Railway,
+  rails: List<Rails>,
+  panels: List<Panel>,
+  words: List<Text>,
+}
 
 // The rails are shown, with a buffer stop at each end that leads nowhere, and at no other.
 fn check_ends(plan: Element, lines: [List<Spot>]) {
@@ -273,7 +278,7 @@ pub fn table_rows(svg: Str) -> List<Text> {
   )
 }
 
-pub fn Sheet.read(svg: Str) -> Sheet {
+pub fn PrintedSide.read(svg: Str) -> PrintedSide {
   page = parse(svg)
   (railway, rails) = read_tracks(page.all("defs")[0])
   frames = page.all("rect").filter(rect => rect.attributes["fill"] == "#fffdf7")
@@ -281,7 +286,7 @@ pub fn Sheet.read(svg: Str) -> Sheet {
 
   words = page.all("text").filter(text => not frames.any(frame => frame.holds(text.corner())))
   expect words.all(text => 18.0 < text.number("x") < 822.0 and 18.0 < text.number("y") < 1170.0)
-  Sheet {
+  PrintedSide {
     railway,
     rails,
     panels: in_reading_order(frames).map(frame => read_panel(frame, page, rails)),
@@ -302,7 +307,7 @@ pub fn Panel.row_on(self, track: Rails) -> Text {
 }
 
 // What a panel shows, if it has nothing on the points.
-pub fn Sheet.position_in(self, panel: Panel) -> Position {
+pub fn PrintedSide.position_in(self, panel: Panel) -> Position {
   rows = @rails.map(track => panel.row_on(track))
   expect rows.sum(row => row.size) == panel.vehicles.size
   Position { rows }
@@ -310,7 +315,7 @@ pub fn Sheet.position_in(self, panel: Panel) -> Position {
 
 // Each picture, as in "*..|.AB|..". There are bars between the tracks, and each cell has the
 // vehicle that stands level in its very middle, or else a dot.
-pub fn Sheet.cells(self) -> List<Text> {
+pub fn PrintedSide.cells(self) -> List<Text> {
   @panels.map(panel => {
     rows =
       @rails.map(track => track.cells.map(cell => panel.vehicle_in(cell) else '.').utf8_lossy())
