@@ -33,6 +33,8 @@ const rules: List<(Text, Text)> = [
   ("To win", "Match the goal's order on every track, engine included."),
 ]
 
+pub type Side = front | back
+
 pub type Card {
   puzzle: Puzzle,
   number: Int,
@@ -79,9 +81,9 @@ fn Card.picture(self, scene: Scene, area: Area) -> Html {
   "<g transform=\"{place}\">{picture.scene(scene, @paint)}</g>\n"
 }
 
-fn Card.page_with(self, side: Str, content: Html) -> Text {
+fn Card.page_with(self, side: Side, content: Html) -> Text {
   head: Html = """
-    <title>{@puzzle.layout.title}, card {@number}, {side}</title>
+    <title>{@puzzle.layout.title}, card {@number}, {side.name}</title>
     <defs>{picture.tracks(@puzzle.layout, @plan)}</defs>
     """
   page.svg(@paper, head, content)
@@ -145,15 +147,12 @@ fn printed_rules() -> Html {
 }
 
 pub fn Card.front(self) -> Text {
-  @page_with(
-    "front",
-    """
-      {@front_heading()}
-      {@front_panel("Start", @scenes[0], 176.0)}
-      {@front_panel("Goal", Scene { ..@scenes[@puzzle.par()], trail: none }, 552.0)}
-      {printed_rules()}
-      """,
-  )
+  @page_with(:front, """
+    {@front_heading()}
+    {@front_panel("Start", @scenes[0], 176.0)}
+    {@front_panel("Goal", Scene { ..@scenes[@puzzle.par()], trail: none }, 552.0)}
+    {printed_rules()}
+    """)
 }
 
 const solution_area = Area { x: 33.0, y: 101.0, width: 774.0, height: 1054.0 }
@@ -178,11 +177,10 @@ fn Area.below_caption(self) -> Area {
 }
 
 // The number of columns that makes the pictures largest.
-fn Card.best_columns(self) -> Int {
-  par = @puzzle.par()
+fn best_columns(plan: Plan, par: Int) -> Int {
   var best = 1, best_scale = 0.0
   for columns in 1..=par {
-    scale = move_panel(0, par, columns).below_caption().scale_for(@plan)
+    scale = move_panel(0, par, columns).below_caption().scale_for(plan)
     if scale > best_scale { (best, best_scale) = (columns, scale) }
   }
 
@@ -223,21 +221,24 @@ fn Card.back_heading(self) -> Html {
 
 pub fn Card.back(self) -> Text {
   par = @puzzle.par()
-  columns = @best_columns()
+  columns = best_columns(@plan, par)
   pictures = List.filled_by(par, i => @move_picture(i, move_panel(i, par, columns)))
-  @page_with("back", "{@back_heading()}\n{pictures}")
+  @page_with(:back, "{@back_heading()}\n{pictures}")
 }
 
 // How long the cars of a picture in this area are on the paper, whose whole height the page takes.
-fn Card.car_mm(self, area: Area) -> F64 {
+fn Area.car_mm(self, plan: Plan, paper: Paper) -> F64 {
   // The file's scale is rounded, which can take a car across the limit for a warning.
-  scale = area.written_scale(@plan).to_float() else panic("a scale is written as a number")
-  picture.car_length * scale * @paper.height_mm / page.height
+  scale = @written_scale(plan).to_float() else panic("a scale is written as a number")
+  picture.car_length * scale * paper.height_mm / page.height
 }
 
 // All the pictures on a side are the same size, so any one of them will do.
-pub fn Card.front_car_mm(self) -> F64 { @car_mm(front_picture_area(0.0)) }
+pub fn Side.car_mm(self, plan: Plan, par: Int, paper: Paper) -> F64 {
+  area = match self {
+    :front => front_picture_area(0.0)
+    :back => move_panel(0, par, best_columns(plan, par)).below_caption()
+  }
 
-pub fn Card.back_car_mm(self) -> F64 {
-  @car_mm(move_panel(0, @puzzle.par(), @best_columns()).below_caption())
+  area.car_mm(plan, paper)
 }

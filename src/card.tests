@@ -203,7 +203,7 @@ test "a car is measured at the scale that's saved, when rounding takes it across
   (paper, scale) = each((Paper.a4, 0.33334), (Paper.letter, 0.35434))
   card = Card { ..card_for(wharf(), "*|A||", "*||A|"), paper }
   area = Area { x: 0.0, y: 0.0, width: card.plan.width * scale, height: 1000.0 }
-  [saved] = printout.car_lengths(card.page_with("front", card.picture(card.scenes[0], area)))
+  [saved] = printout.car_lengths(card.page_with(:front, card.picture(card.scenes[0], area)))
     else panic("there's one car")
-  expect 2.999 < saved < 3.0 and (card.car_mm(area) - saved).abs() < 1e-9
+  expect 2.999 < saved < 3.0 and (area.car_mm(card.plan, paper) - saved).abs() < 1e-9
 }

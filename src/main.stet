@@ -2,7 +2,7 @@
 import cli
 import io
 import system
-import ./card { Card }
+import ./card { Card, Side }
 import ./deck { CardCount, Deck, Findings, Request, Shortfall }
 import ./grade
 import ./graded_deck
@@ -13,6 +13,7 @@ import ./paper { Paper }
 import ./parking { CarCount }
 import ./picture
 import ./plain_deck
+import ./plan { Plan }
 import ./scores
 import ./survey { Limits }
 
@@ -101,10 +102,11 @@ pub proof fn paper_never_changes_the_deck(layout: Layout, options: Options, pape
 
 fn card_name(number: Int) -> Text { "card-{number.zero_pad(2)}" }
 
+fn side_file_name(number: Int, side: Side) -> Text { "{card_name(number)}-{side.name}.svg" }
+
 fn score_sheet_file(folder: Path) -> Path { "{folder}/card-scores.svg" }
 
-// Returns the names of the files whose cars are too small to read easily.
-fn save(deck: Deck, title: Str, paper: Paper, paint: Paint, folder: Path) -> List<Text> {
+fn save(deck: Deck, title: Str, paper: Paper, paint: Paint, folder: Path) {
   // A score sheet goes before any card changes, and comes after them all, so it's never out of
   // date.
   claim before io.save(_, _, _) { io.remove(score_sheet_file(folder), _) returned _ }
@@ -118,25 +120,36 @@ fn save(deck: Deck, title: Str, paper: Paper, paint: Paint, folder: Path) -> Lis
   _lock = io.lock("{folder}/")
   io.remove(score_sheet_file(folder))
 
-  var too_small = List<Text>()
   for index, puzzle in deck.puzzles {
-    card = Card(puzzle, index + 1, paper, paint, deck.is_graded)
-    name = card_name(index + 1)
+    number = index + 1
+    card = Card(puzzle, number, paper, paint, deck.is_graded)
+    front: Path = "{folder}/{side_file_name(number, :front)}"
+    back: Path = "{folder}/{side_file_name(number, :back)}"
 
     // If the run stopped between the two saves, an earlier deck's back would pass for this card's.
-    io.remove("{folder}/{name}-back.svg")
-    io.save("{folder}/{name}-front.svg", card.front())
-    io.save("{folder}/{name}-back.svg", card.back())
-    if card.front_car_mm() < readable_car_mm { too_small.push("{name}-front.svg") }
-    if card.back_car_mm() < readable_car_mm { too_small.push("{name}-back.svg") }
+    io.remove(back)
+    io.save(front, card.front())
+    io.save(back, card.back())
   }
 
   if deck.is_graded {
     pars = deck.puzzles.map(puzzle => puzzle.par())
     io.save(score_sheet_file(folder), scores.sheet(title, pars, paper))
   }
+}
 
-  too_small
+fn warn_of_small_print(deck: Deck, layout: Layout, paper: Paper) {
+  plan = Plan(layout)
+  for index, puzzle in deck.puzzles {
+    for side in Side.all {
+      if side.car_mm(plan, puzzle.par(), paper) < readable_car_mm {
+        file = side_file_name(index + 1, side)
+        io.print_error(
+          "shunt: {file} is too small to read easily: its cars are under {readable_car_mm} mm long"
+        )
+      }
+    }
+  }
 }
 
 fn run(options: Options) {
@@ -157,23 +170,21 @@ fn run(options: Options) {
   LayoutFile { layout, paint } = read_layout(options.layout)
   deck = deal(layout, options)
   folder: Path = if options.out is some(out) { out.path() } else { "cards" }
-  too_small = save(deck, layout.title, options.paper, paint, folder) catch e {
+  save(deck, layout.title, options.paper, paint, folder) catch e {
     fail Stop { exit_code: 3, message: "{e}" }
   }
 
-  // These come before the list, so that a closed pipe can't lose them.
-  for file in too_small {
-    io.print_error(
-      "shunt: {file} is too small to read easily: its cars are under {readable_car_mm} mm long"
-    )
-  }
+  // The warnings come before the list, so that a closed pipe can't lose them.
+  warn_of_small_print(deck, layout, options.paper)
 
   for index, puzzle in deck.puzzles {
     Console.print("{card_name(index + 1)}: {grade.summary(puzzle, deck.is_graded)}")
   }
 
   if deck.was_cut_short {
-    Log.line("shunt: every par is exact, but a higher --max-positions may find harder puzzles")
+    io.print_error(
+      "shunt: every par is exact, but a higher --max-positions may find harder puzzles"
+    )
   }
 }
 
