@@ -42,6 +42,8 @@ pub type Card {
   paint: Paint,
   is_graded: Bool,
   plan: Plan,
+  // The plan as it's drawn, which both sides use.
+  tracks: Html,
   scenes: List<Scene>,
 }
 
@@ -53,8 +55,9 @@ pub fn Card.new(
   is_graded: Bool = false,
 ) -> Card {
   plan = Plan(puzzle.layout)
+  tracks = picture.tracks(puzzle.layout, plan)
   scenes = scene.stage(plan, puzzle)
-  Card { puzzle, number: card_number, paper, paint, is_graded, plan, scenes }
+  Card { puzzle, number: card_number, paper, paint, is_graded, plan, tracks, scenes }
 }
 
 // A part of the page.
@@ -84,7 +87,7 @@ fn Card.picture(self, scene: Scene, area: Area) -> Html {
 fn Card.page_with(self, side: Side, content: Html) -> Text {
   head: Html = """
     <title>{@puzzle.layout.title}, card {@number}, {side.name}</title>
-    <defs>{picture.tracks(@puzzle.layout, @plan)}</defs>
+    <defs>{@tracks}</defs>
     """
   page.svg(@paper, head, content)
 }
@@ -132,7 +135,9 @@ fn Card.front_panel(self, name: Str, scene: Scene, y: F64) -> Html {
     """
 }
 
-fn printed_rules() -> Html {
+const printed_rules: Html = print_rules()
+
+fn print_rules() -> Html {
   var lines = List<Html>()
   for i, (lead, rest) in rules {
     y = 939 + 21 * i
@@ -151,7 +156,7 @@ pub fn Card.front(self) -> Text {
     {@front_heading()}
     {@front_panel("Start", @scenes[0], 176.0)}
     {@front_panel("Goal", Scene { ..@scenes[@puzzle.par()], trail: none }, 552.0)}
-    {printed_rules()}
+    {printed_rules}
     """)
 }
 

@@ -27,6 +27,18 @@ const boiler_color: Str = "#2f7d54"
 const cab_color: Str = "#56615c"
 const chimney_color: Str = "#111"
 
+const engine_shape: Html = """
+  <g id="engine">
+  <rect x="-18" y="-13" width="36" height="26" rx="3" fill="{frame_color}"/>
+  <rect x="-18" y="-13" width="3" height="26" fill="{buffer_beam_color}"/>
+  <rect x="15" y="-13" width="3" height="26" fill="{buffer_beam_color}"/>
+  <rect x="-6" y="-8" width="20" height="16" rx="5" fill="{boiler_color}"/>
+  <rect x="-14" y="-11" width="11" height="22" rx="2" fill="{cab_color}"/>
+  <circle cx="2" r="3" fill="{palette.gold}"/>
+  <circle cx="9.5" r="3" fill="{chimney_color}" stroke="{palette.gold}" stroke-width="1"/>
+  </g>
+  """
+
 fn points(line: Line) -> Text {
   line.points.map(point => "{number(point.x)},{number(point.y)}").join(" ")
 }
@@ -78,15 +90,7 @@ pub fn tracks(layout: Layout, plan: Plan) -> Html {
     <use href="#lines" stroke="{rail_color}" stroke-width="9"/>
     <use href="#lines" stroke="{ballast_color}" stroke-width="5.4"/>
     {buffers}</g>
-    <g id="engine">
-    <rect x="-18" y="-13" width="36" height="26" rx="3" fill="{frame_color}"/>
-    <rect x="-18" y="-13" width="3" height="26" fill="{buffer_beam_color}"/>
-    <rect x="15" y="-13" width="3" height="26" fill="{buffer_beam_color}"/>
-    <rect x="-6" y="-8" width="20" height="16" rx="5" fill="{boiler_color}"/>
-    <rect x="-14" y="-11" width="11" height="22" rx="2" fill="{cab_color}"/>
-    <circle cx="2" r="3" fill="{palette.gold}"/>
-    <circle cx="9.5" r="3" fill="{chimney_color}" stroke="{palette.gold}" stroke-width="1"/>
-    </g>
+    {engine_shape}
     """
 }
 
