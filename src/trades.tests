@@ -1,4 +1,4 @@
-// Finds a puzzle's twins as NOTES.md defines them, by trying every way for like tracks to trade
+// Finds a puzzle's twins as README.md defines them, by trying every way for like tracks to trade
 // places. The tests compare the program with this, so it shares none of the program's code.
 import ./layout { Layout }
 
