@@ -66,9 +66,7 @@ fn count_ways(rooms: [Int], cars: CarCount) -> List<List<Int>> {
   claim counts_ways(result, rooms, cars)
 
   var ways: List<List<Int>> = [List.filled_by(cars + 1, n => Int(n == 0))]
-  for id, room in reverse rooms {
-    invariant counts_ways(ways, rooms[id..], cars)
-
+  for room in reverse rooms {
     ways.insert(0, List.filled_by(cars + 1, n => ways[0][max(n - room, 0)..n + 1].sum()))
   }
 
@@ -100,10 +98,7 @@ pub fn Pool.remove(edit self, start: Yard) {
     (@kinds[id], if id == @layout.home { 0 } else { Int(start.rows[id].size) })
   })
 
-  family = Family.of(loads)
-  prove loads == loads_of(@kinds, @layout.home, start)
-  proof kinds_are_kept(family.loads, loads, @kinds)
-  @removed.push_unique(family)
+  @removed.push_unique(Family.of(loads))
 }
 
 // A position in `removed`, and how many of that family's starts begin with some given loads.

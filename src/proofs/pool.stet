@@ -31,11 +31,6 @@ spec fn stands_for(family: Family, loads: [Load]) -> Bool {
   is_permutation(family.loads, loads) and family.size >= orders(loads)
 }
 
-proof fn kinds_are_kept(sorted: [Load], loads: [Load], kinds: [Int]) {
-  require is_permutation(sorted, loads), loads.map(load => load.0) == kinds
-  claim has_kinds(sorted, kinds)
-}
-
 // The ways to share `cars`, with at least `count` on the first track. `later` has the ways for the
 // tracks after it.
 spec fn ways_from(later: [Int], room: Int, cars: Int, count: Int) -> Int {
@@ -145,8 +140,6 @@ proof fn overlaps_begin_whole(removed: [Family], overlaps: [Overlap]) {
 
   claim are_overlaps(removed, overlaps, [])
   claim total(overlaps) == removed.sum(family => family.size)
-
-  prove overlaps.map(overlap => overlap.starts) == removed.map(family => family.size)
 }
 
 proof fn a_part_has_fewer(part: [Load], loads: [Load], test: fn(Load) -> Bool) {
@@ -155,7 +148,6 @@ proof fn a_part_has_fewer(part: [Load], loads: [Load], test: fn(Load) -> Bool) {
   decreases part.size
 
   if part.last() is some(last) {
-    prove loads.has(last)
     if loads.find(last) is some(at) {
       a_part_has_fewer(part[..part.size - 1], loads.without(at), test)
     }
@@ -210,8 +202,6 @@ proof fn overlaps_narrow(
 proof fn a_removed_start_is_counted(removed: [Family], overlaps: [Overlap], settled: [Load]) {
   require are_overlaps(removed, overlaps, settled)
   claim total(overlaps) >= Int(any family in removed { stands_for(family, settled) })
-
-  prove settled + List<Load>() == settled
 }
 
 // How many of an overlap's starts have `count` or more cars on the next track.
@@ -267,7 +257,6 @@ proof fn starts_keep_their_portion(
     a_part_has_fewer(settled, loads, load => load.0 == kind)
     a_part_has_fewer(settled, loads, load => load.0 == kind and not (0 <= load.1 < count))
     next = (kind, count - 1)
-    prove settled.count_of(next) <= loads.count_of(next)
     prove starts_with(loads, starts, settled, next)
         * (of_kind(loads, kind) - of_kind(settled, kind))
       <= starts * (loads.count_of(next) - settled.count_of(next))
